@@ -1,0 +1,93 @@
+// The engineer's list of tasks, and the text format that it's read from:
+//
+//     # name    period  deadline  cost  stack
+//     sample    250     250       40    128
+
+// Times are in any one unit. This is 11 days in nanoseconds, and leaves the analysis room to add
+// up a thousand such times in 64 bits.
+pub const max_ticks = 1_000_000_000_000_000
+const max_stack_bytes = 4_294_967_295
+
+pub type Ticks = Int where 1 <= it <= max_ticks
+pub type StackBytes = Int where 0 <= it <= max_stack_bytes
+
+// A task holds no name, so that the search can copy it cheaply. `id` is its position in the list.
+pub data Task { id: Size, period: Ticks, deadline: Ticks, cost: Ticks, stack: StackBytes }
+
+pub type TaskList { pub readonly tasks: List<Task>, names: List<Text> }
+
+pub fn TaskList.name(self, task: Task) -> Str { @names[task.id] }
+
+pub type Problem =
+  | not_five_fields
+  | unprintable_name
+  | repeated_name(first_line: Int)
+  | bad_time(TimeColumn)
+  | bad_stack
+
+pub type TimeColumn = period | deadline | cost
+pub type Invalid = no_tasks | line(number: Int, Problem)
+
+Problem is Shown {
+  fn text(self) -> Text {
+    match self {
+      :not_five_fields => "expected a name, a period, a deadline, a cost and a stack size"
+      :unprintable_name => "the name isn't printable UTF-8"
+      :repeated_name(first_line) => "the name was already used on line {first_line}"
+      :bad_time(column) => "the {column.name} must be a whole number from 1 to {max_ticks}"
+      :bad_stack => "the stack size must be a whole number from 0 to {max_stack_bytes}"
+    }
+  }
+}
+
+Invalid is Shown {
+  fn text(self) -> Text {
+    match self {
+      :no_tasks => "no tasks are listed"
+      :line(number, problem) => "line {number}: {problem}"
+    }
+  }
+}
+
+const byte_order_mark: [u8; 3] = [0xEF, 0xBB, 0xBF]
+
+// It takes bytes, so that a comment may be in any encoding.
+pub fn parse(input: [u8]) -> TaskList {
+  var tasks = List<Task>(), first_lines = Map<Text, Int>(), number = 0
+  for line in (input.strip_prefix(byte_order_mark) else input).split('\n') {
+    number += 1
+    fields = line.cut('#').0.words().list()
+    if fields.is_empty() { continue }
+
+    (name, task) = parse_task(fields, tasks.size) catch problem {
+      fail Invalid.line(number, problem)
+    }
+
+    if first_lines.get(name) is some(first) { fail Invalid.line(number, :repeated_name(first)) }
+    first_lines[name] = number
+    tasks.push(task)
+  }
+
+  if tasks.is_empty() { fail Invalid.no_tasks }
+  TaskList { tasks, names: first_lines.keys() }
+}
+
+fn parse_task(fields: [[u8]], id: Size) -> (Text, Task) {
+  [name, period, deadline, cost, stack] = fields else fail Problem.not_five_fields
+  text = name.utf8() else fail Problem.unprintable_name
+  if text.char_list().any(c => c.is_unsafe_to_print()) { fail Problem.unprintable_name }
+
+  task = Task {
+    id,
+    period: parse_ticks(period) else fail Problem.bad_time(:period),
+    deadline: parse_ticks(deadline) else fail Problem.bad_time(:deadline),
+    cost: parse_ticks(cost) else fail Problem.bad_time(:cost),
+    stack: parse_stack(stack) else fail Problem.bad_stack,
+  }
+
+  (text, task)
+}
+
+fn parse_ticks(field: [u8]) -> Ticks? { Ticks.of(try field.parse_digits(10)) }
+
+fn parse_stack(field: [u8]) -> StackBytes? { StackBytes.of(try field.parse_digits(10)) }
