@@ -1,5 +1,7 @@
 import ./task_list { Task }
 
+pub const plenty_of_steps = 1_000_000
+
 // Returns the tasks with these periods, deadlines, costs and stack sizes.
 pub fn tasks_of(rows: [(Int, Int, Int, Int)]) -> List<Task> {
   List.filled_by(rows.size, id => {

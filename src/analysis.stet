@@ -1,0 +1,125 @@
+// Busy-period analysis of one task, after Wang and Saksena, with Regehr's correction.
+//
+// A task's worst case begins when a lower task that it can't preempt has just started, and it and
+// all the higher tasks are released together, and then again as often as they may be. Each of its
+// jobs is checked until the processor has caught up, since a later one can be the slowest.
+import ./task_list { Task, max_ticks }
+
+// As long as the tasks don't overload the processor, no sum up to this time overflows.
+pub const max_busy_ticks = 1000 * max_ticks
+
+// All that can delay a task.
+pub data Rivals {
+  blocking: Size,  // the longest cost of a lower task that it can't preempt
+  higher: [Task],  // the tasks of higher priority, which all go first until it has started
+  waiting: Size,   // how many of those, from the front, have to wait once it has started
+} where waiting <= higher.size
+
+// At or very near full load, a busy period can last for ages, and then there's no answer.
+pub type GaveUp = too_many_steps | too_long
+
+// The cost of all the jobs that these tasks can release before `time`.
+pub spec fn work(tasks: [Task], time: Int) -> Int {
+  tasks.sum(task => time.ceil_div(task.period) * task.cost)
+}
+
+// The job numbered `job`, from 0, has started by `start` and ended by `finish`. A rival that's
+// released just at `start` goes first.
+pub spec fn job_fits(task: Task, rivals: Rivals, job: Int, start: Int, finish: Int) -> Bool {
+  backlog = rivals.blocking + job * task.cost
+  before_start = work(rivals.higher[..rivals.waiting], start + 1)
+  before_finish = work(rivals.higher[rivals.waiting..], finish)
+
+  0 <= start
+    and backlog + work(rivals.higher, start + 1) <= start
+    and start + task.cost <= finish
+    and backlog + task.cost + before_start + before_finish <= finish
+}
+
+pub spec fn job_responds_within(task: Task, rivals: Rivals, job: Int, response: Int) -> Bool {
+  any start: Int, finish: Int {
+    job_fits(task, rivals, job, start, finish) and finish <= job * task.period + response
+  }
+}
+
+// The processor has caught up by `end`, and the task has released no more than `jobs` jobs.
+pub spec fn busy_period_ends(task: Task, rivals: Rivals, jobs: Int, end: Int) -> Bool {
+  0 < end <= jobs * task.period
+    and rivals.blocking + jobs * task.cost + work(rivals.higher, end) <= end
+}
+
+// The busy period ends, and each job in it finishes at most `response` after its release.
+pub spec fn responds_within(task: Task, rivals: Rivals, response: Int) -> Bool {
+  any jobs: Int, end: Int {
+    busy_period_ends(task, rivals, jobs, end)
+      and every job in 0..jobs { job_responds_within(task, rivals, job, response) }
+  }
+}
+
+// Returns the task's longest time from a release to the end of that job, or none if it can miss
+// its deadline.
+pub fn response_time(task: Task, rivals: Rivals, max_steps: Size) -> Int? fails GaveUp {
+  claim if succeeds and result is some(response) {
+    response <= task.deadline and responds_within(task, rivals, response)
+  }
+
+  var steps_left = max_steps, worst = 0, job = 0, previous_finish = 0
+  loop {
+    invariant 0 <= job and 0 <= previous_finish and worst <= task.deadline
+    invariant every earlier in 0..job { job_responds_within(task, rivals, earlier, worst) }
+
+    release = job * task.period
+    if release > max_busy_ticks { fail GaveUp.too_long }
+    due = release + task.deadline
+    backlog = rivals.blocking + job * task.cost
+
+    // The job starts when the processor first has a tick to spare for it.
+    first_tick = try catch_up(backlog + 1, rivals.higher, previous_finish + 1, due, edit steps_left)
+    start = first_tick - 1
+
+    committed = backlog + task.cost + released_work(rivals.higher[..rivals.waiting], first_tick)
+    preempting = rivals.higher[rivals.waiting..]
+    finish = try catch_up(committed, preempting, start + task.cost, due, edit steps_left)
+    prove job_fits(task, rivals, job, start, finish)
+    worst = max(worst, finish - release)
+    prove job_responds_within(task, rivals, job, worst)
+
+    // The rivals that had to wait run next, and may push the busy period into the next job.
+    next_release = release + task.period
+    idle = catch_up(backlog + task.cost, rivals.higher, finish, next_release, edit steps_left)
+    if idle is some(end) {
+      prove busy_period_ends(task, rivals, job + 1, end)
+      return worst
+    }
+
+    job += 1
+    previous_finish = finish
+  }
+}
+
+// Returns the first time from `earliest` to `latest` by which the processor can have done
+// `backlog` and all that the tasks have released, or none if there's no such time.
+fn catch_up(backlog: Int, tasks: [Task], earliest: Int, latest: Int, edit steps_left: Size) -> Int?
+    fails GaveUp {
+  claim if succeeds and result is some(time) {
+    earliest <= time <= latest and backlog + work(tasks, time) <= time
+  }
+
+  var time = earliest
+  while time <= latest {
+    if steps_left == 0 { fail GaveUp.too_many_steps }
+    steps_left -= 1
+
+    needed = backlog + released_work(tasks, time)
+    if needed <= time { return time }
+    time = needed
+  }
+
+  none
+}
+
+fn released_work(tasks: [Task], time: Int) -> Int {
+  claim result == work(tasks, time)
+
+  tasks.sum(task => time.ceil_div(task.period) * task.cost)
+}
