@@ -12,3 +12,31 @@ pub fn Settings.can_preempt(self, rival: Int, started: Int) -> Bool {
 
   rival > @thresholds[started]
 }
+
+// Returns the priority of the longest lower task that this one can't preempt, if there's any.
+pub fn Settings.blocker(self, priority: Size) -> Size? {
+  require priority < @tasks.size
+
+  claim if result is some(found) { found < priority <= @thresholds[found] }
+  claim every lower in 0..priority {
+    if priority <= @thresholds[lower] {
+      result is some(found) and @tasks[lower].cost <= @tasks[found].cost
+    }
+  }
+
+  var longest: Size? = none
+  for lower in 0..priority {
+    if @can_preempt(priority, lower) { continue }
+    if longest is some(found) and @tasks[found].cost >= @tasks[lower].cost { continue }
+    longest = lower
+  }
+
+  longest
+}
+
+// Returns how long a lower task that has already started can hold this one up.
+pub fn Settings.blocking(self, priority: Size) -> Size {
+  require priority < @tasks.size
+
+  if @blocker(priority) is some(lower) { @tasks[lower].cost } else { 0 }
+}

@@ -1,0 +1,51 @@
+// A Plan is settings that have passed the analysis. It's all that the program ever proposes, so a
+// mistake in the search can't put a late task in a meter.
+import ./analysis { Rivals, responds_within }
+import ./chain { Chain }
+import ./settings { Settings }
+
+pub type Plan {
+  pub readonly settings: Settings,
+  pub readonly responses: List<Int>,  // each priority's worst response time
+  pub readonly heaviest: Chain,
+}
+  claim @responses.size == @settings.tasks.size
+  claim every priority, task in @settings.tasks {
+    @responses[priority] <= task.deadline
+      and responds_within(task, rivals_of(@settings, priority), @responses[priority])
+  }
+
+  claim chain.is_chain(@settings, @heaviest.priorities)
+  claim @heaviest.bytes == chain.weight(@settings, @heaviest.priorities)
+  claim @heaviest.bytes == chain.most_bytes(@settings, 0)
+
+// Returns none if a task can miss its deadline.
+pub fn check(take settings: Settings, max_steps: Size) -> Plan? {
+  claim if succeeds and result is some(plan) { plan.settings == old settings }
+
+  var responses = List<Int>()
+  for priority, task in settings.tasks {
+    responses.push(try analysis.response_time(task, rivals_of(settings, priority), max_steps))
+  }
+
+  heaviest = chain.heaviest(settings)
+  Plan { settings, responses, heaviest }
+}
+
+fn rivals_of(settings: Settings, priority: Size) -> Rivals {
+  require priority < settings.tasks.size
+
+  // No lower task that can block is overlooked, and nor is any higher task.
+  claim every lower in 0..priority {
+    if priority <= settings.thresholds[lower] { settings.tasks[lower].cost <= result.blocking }
+  }
+
+  claim result.higher == settings.tasks[priority + 1..]
+  claim result.higher[result.waiting..] == settings.tasks[settings.thresholds[priority] + 1..]
+
+  Rivals {
+    blocking: settings.blocking(priority),
+    higher: settings.tasks[priority + 1..],
+    waiting: settings.thresholds[priority] - priority,
+  }
+}
