@@ -1,3 +1,4 @@
+import random
 import ./task_list { Task }
 
 pub const plenty_of_steps = 1_000_000
@@ -29,4 +30,17 @@ pub fn all_thresholds(count: Size) -> List<List<Size>> {
   }
 
   lists
+}
+
+// Returns tasks that load the processor heavily, with deadlines on both sides of their periods.
+// The numbers are small, so that events often fall on the same tick.
+pub fn random_tasks(seed: Int, count: Size) -> List<Task> {
+  var rng = random.new(seed)
+  List.filled_by(count, id => {
+    scale = [4, 12, 40][rng.below(3)]
+    period = rng.between(count, scale * count)
+    cost = rng.between(1, max(1, 17 * period / (10 * count)))
+    deadline = rng.between(max(cost, period / 2), 3 * period / 2)
+    Task { id, period, deadline, cost, stack: rng.below(100) }
+  })
 }

@@ -1,0 +1,112 @@
+// The search for priorities and thresholds.
+//
+// A round hands out priorities from the bottom up. Each placed task's threshold keeps rising with
+// the levels above it, so it blocks the tasks that are placed there. Any task that would meet its
+// deadline on the next level may take it. When none would, the longest blocker's threshold has to
+// stop, and all the tasks that are left preempt it.
+//
+// Whether a task meets its deadline depends on who will preempt it, which isn't settled until later
+// in the round. So a round assumes only the preemptions that have been found so far, and rounds are
+// repeated until one finds no more. Each of the others adds a pair of tasks, so that has to happen.
+//
+// Every preemption that's found is one that no working setting can do without. Suppose that no task
+// of a set can be the lowest of that set while task T blocks it. In a working setting, one of them
+// is the lowest. If it were below T it would have to wait for T, and if it were above T but
+// couldn't preempt it, T would block it. Either way it would be late, so it preempts T, and so do
+// the others, which are higher still. This relies only on a task never getting faster from more
+// rivals, more preemptions or more blocking.
+//
+// So any chain of the result is also a chain of every other working setting, and the result needs
+// the least stack, whatever the sizes are. That's why nothing here looks at them.
+import bitset { BitSet }
+import ./analysis { Rivals }
+import ./load
+import ./settings { Settings }
+import ./task_list { Task }
+
+// Why no setting meets every deadline.
+pub type Impossible =
+  | overloaded
+  | none_can_be_lowest(List<Task>)  // whichever of these is below the others, a deadline is missed
+
+type Search {
+  preemptors: List<BitSet>,  // for each task's id, the ids of those that are known to preempt it
+  preemptions: Int = 0,      // the sum of those sets' sizes
+  max_steps: Size,
+}
+
+// Returns the settings that meet every deadline with the fewest preemptions.
+pub fn fewest_preemptions(tasks: [Task], max_steps: Size) -> Settings {
+  require every task in tasks { task.id < tasks.size }
+
+  claim if succeeds { is_permutation(result.tasks, tasks) }
+
+  if load.is_overloaded(tasks) { fail Impossible.overloaded }
+
+  by_deadline = tasks.sorted_by(task => task.deadline)
+  var search = Search { preemptors: List.filled(tasks.size, BitSet.new()), max_steps }
+  loop {
+    known = search.preemptions
+    settings = search.round(by_deadline)
+    if search.preemptions == known { return settings }
+  }
+}
+
+fn Search.round(edit self, by_deadline: [Task]) -> Settings {
+  claim if succeeds { is_permutation(result.tasks, by_deadline) }
+
+  var unplaced = copy by_deadline, tasks = List<Task>(), thresholds = List<Size>()
+  var blockers = Heap<Blocker>()
+  while not unplaced.is_empty() {
+    invariant is_permutation(tasks + unplaced, by_deadline)
+
+    if @find_lowest(unplaced, blockers.peek()?.cost else 0) is some(index) {
+      task = unplaced.remove(index)
+      blockers.push(Blocker { priority: tasks.size, cost: task.cost }, is_longer)
+      tasks.push(task)
+      thresholds.push(by_deadline.size - 1)
+    } else {
+      longest = blockers.pop(is_longer) else fail Impossible.none_can_be_lowest(unplaced)
+      thresholds[longest.priority] = tasks.size - 1
+      edit preemptors = @preemptors[tasks[longest.priority].id]
+      for task in unplaced {
+        if preemptors.add(task.id) { @preemptions += 1 }
+      }
+    }
+  }
+
+  Settings { tasks, thresholds }
+}
+
+// A placed task whose threshold is still rising.
+data Blocker { priority: Size, cost: Size }
+
+fn is_longer(a: Blocker, b: Blocker) -> Bool { a.cost > b.cost }
+
+// Returns the index of a task that meets its deadline below all the others, despite the blocking.
+// They're in order of their deadlines, and the last is the likeliest.
+fn Search.find_lowest(self, unplaced: [Task], blocking: Size) -> Size? {
+  // Whichever is lowest has to wait for at least one job of each of the others.
+  least_response = blocking + unplaced.sum(task => task.cost)
+
+  var higher = List<Task>()
+  for index, task in reverse unplaced {
+    if task.deadline < least_response { break }
+
+    preemptors = @preemptors[task.id]
+    higher.clear()
+    for rival in unplaced {
+      if rival.id != task.id and not preemptors.has(rival.id) { higher.push(rival) }
+    }
+
+    waiting = higher.size
+    for rival in unplaced {
+      if preemptors.has(rival.id) { higher.push(rival) }
+    }
+
+    rivals = Rivals { blocking, higher, waiting }
+    if analysis.response_time(task, rivals, @max_steps) is not none { return index }
+  }
+
+  none
+}

@@ -1,0 +1,110 @@
+import ./chain
+import ./helpers { all_thresholds, classic_tasks, plenty_of_steps, random_tasks, tasks_of }
+import ./plan
+
+test "Wang and Saksena's example" {
+  expect fewest_preemptions(classic_tasks(), plenty_of_steps)
+    == Settings { tasks: classic_tasks(), thresholds: [1, 2, 2] }
+}
+
+test "with time to spare nothing is preempted, and of equals the first listed is highest" {
+  settings = fewest_preemptions(tasks_of([(9, 9, 1, 5), (9, 9, 1, 5), (9, 9, 1, 5)]), 99)
+  expect settings.tasks.map(task => task.id) == [2, 1, 0] and settings.thresholds == [2, 2, 2]
+}
+
+test "the order of the deadlines isn't always the best" {
+  // In that order, three pairs of these would need a preemption.
+  tasks = tasks_of([(4, 5, 1, 0), (14, 14, 1, 0), (7, 7, 1, 0), (5, 4, 2, 0)])
+  expect expect_best(tasks) == 0
+
+  // In that order, no thresholds would work for these.
+  others = tasks_of([(25, 25, 1, 0), (11, 11, 4, 0), (15, 14, 3, 0), (6, 9, 2, 0)])
+  expect expect_best(others) == 0
+}
+
+test "an overload is impossible, however long the deadlines are" {
+  tasks = tasks_of([(2, 1_000_000_000, 1, 0), (1_000_000, 1_000_000_000, 500_001, 0)])
+  expect fewest_preemptions(tasks, plenty_of_steps) fails :overloaded
+}
+
+test "it names just the tasks that are in each other's way" {
+  tasks = tasks_of([(99, 5, 3, 0), (99, 5, 3, 0), (99, 99, 3, 0)])
+  expect fewest_preemptions(tasks, plenty_of_steps) fails :none_can_be_lowest([_, _])
+}
+
+fn all_orders(tasks: [Task]) -> List<List<Task>> {
+  if tasks.is_empty() { return [[]] }
+  tasks.flat_map(first => {
+    all_orders(tasks.filter(task => task.id != first.id)).map(rest => [first] + rest)
+  })
+}
+
+// Tries every order of priorities with every choice of thresholds.
+fn all_working_settings(tasks: [Task]) -> List<Settings> {
+  var working = List<Settings>()
+  for order in all_orders(tasks) {
+    for thresholds in all_thresholds(tasks.size) {
+      settings = Settings { tasks: order, thresholds }
+      if plan.check(settings, plenty_of_steps) is not none { working.push(settings) }
+    }
+  }
+
+  working
+}
+
+// The ids of each task that can preempt another, and of that other.
+fn preemptions(settings: Settings) -> Set<(Int, Int)> {
+  var pairs = Set<(Int, Int)>()
+  for low, started in settings.tasks {
+    for rival in settings.tasks[settings.thresholds[low] + 1..] {
+      pairs.add((rival.id, started.id))
+    }
+  }
+
+  pairs
+}
+
+// Returns how many preemptions are needed, or none if the tasks are impossible.
+fn expect_best(tasks: [Task]) -> Int? {
+  found = fewest_preemptions(tasks, plenty_of_steps) catch e {
+    expect e is Impossible(_)
+    if not load.is_overloaded(tasks) { expect all_working_settings(tasks).is_empty() }
+    return none
+  }
+
+  working = all_working_settings(tasks)
+  expect working.has(found)
+  for other in working {
+    expect preemptions(other).has_all(preemptions(found))
+    expect chain.heaviest(found).bytes <= chain.heaviest(other).bytes
+  }
+
+  preemptions(found).size
+}
+
+test "it agrees with trying every setting of four tasks" {
+  set_time_limit(120s)
+  outcomes = List.filled_by(400, seed => expect_best(random_tasks(seed, 4)))
+
+  // The sample would show little if it were all easy, or all impossible.
+  expect outcomes.count(needed => needed is none) > 40
+  expect outcomes.count(needed => needed is some(n) and n >= 2) > 40
+}
+
+test "it agrees with trying every setting of five tasks" {
+  set_time_limit(120s)
+  for seed in 0..30 { _ = expect_best(random_tasks(seed, 5)) }
+}
+
+test "what it finds for more tasks passes the analysis, and no threshold could be higher" (
+  seed: u32,
+) {
+  found = fewest_preemptions(random_tasks(seed, 12), plenty_of_steps) catch Impossible(_) { return }
+  expect plan.check(found, plenty_of_steps) is not none
+  for priority, threshold in found.thresholds {
+    if threshold == 11 { continue }
+    var raised = found.thresholds
+    raised[priority] += 1
+    expect plan.check(Settings { ..found, thresholds: raised }, plenty_of_steps) is none
+  }
+}
