@@ -1,26 +1,44 @@
-// thresholds [FILE]
+// thresholds [OPTIONS] [FILE]
 import cli
 import io
 import system
-import ./task_list
+import ./analysis { GaveUp }
+import ./load
+import ./plan { Plan }
+import ./report
+import ./search { Impossible }
+import ./task_list { TaskList }
 
 // Assigns priorities and preemption thresholds so that tasks fit in the smallest shared stack.
 // Each line of FILE, or of standard input, is: name period deadline cost stack
-data Options { file: cli.FileOrDash? }
+data Options {
+  file: cli.FileOrDash?,
+  max_steps: Limit = 100_000_000,  // give up if analyzing one task takes more steps than this
+}
+
+type Limit = Int where 1 <= it <= 1 << 56
 
 Options is cli.Cli { file as "FILE" }
 
 table Failure | exit_code: u8 {
+  impossible  | 1
   bad_input   | 2
   lost_output | 3
+  undecided   | 4
 }
 
 fn main() -> u8 {
   options = cli.read<Options>("thresholds") catch e { return cli.report(e) }
   input = read_input(options.file) catch e { return report_failure(:bad_input, "{e}") }
   list = task_list.parse(input) catch e { return report_failure(:bad_input, "{e}") }
+  best = find_plan(list, options.max_steps) catch e {
+    return match e {
+      Impossible(reason) => report_failure(:impossible, why_impossible(list, reason))
+      GaveUp(reason) => report_failure(:undecided, why_undecided(reason))
+    }
+  }
 
-  io.with_stdout(add => add("{list.tasks.size.with_noun("task", "tasks")}\n")) catch e {
+  io.with_stdout(add => add(report.text(list, best))) catch e {
     return report_failure(:lost_output, "the output is incomplete: {e}")
   }
 
@@ -30,6 +48,36 @@ fn main() -> u8 {
 fn read_input(file: cli.FileOrDash?) -> List<u8> {
   reader = io.reader_or_stdin(file?.path())
   reader.read_all()
+}
+
+fn find_plan(list: TaskList, max_steps: Size) -> Plan {
+  claim if succeeds { is_permutation(result.settings.tasks, list.tasks) }
+
+  settings = search.fewest_preemptions(list.tasks, max_steps)
+  plan.check(settings, max_steps) else panic("the search chose settings that miss a deadline")
+}
+
+fn why_impossible(list: TaskList, reason: Impossible) -> Text {
+  cause = match reason {
+    :overloaded => {
+      "the processor's load is over 100% (about {load.percent(list.tasks).to_fixed(1)}%)"
+    }
+    :none_can_be_lowest([task]) => "{list.name(task)} costs more than its deadline"
+    :none_can_be_lowest(tasks) => {
+      "none of these can be below all the others: {tasks.map(task => list.name(task)).join(", ")}"
+    }
+  }
+
+  "no setting meets every deadline, since {cause}"
+}
+
+fn why_undecided(reason: GaveUp) -> Text {
+  cause = match reason {
+    :too_many_steps => "takes more steps to analyze than --max-steps allows"
+    :too_long => "lasts more than {analysis.max_busy_ticks} ticks"
+  }
+
+  "can't tell whether the deadlines can be met, since a busy period {cause}"
 }
 
 // Prints the message on standard error, and returns the exit code.

@@ -3,6 +3,25 @@ import server/scenarios { CommandResult, run_command, start_command }
 
 const three_tasks = "fast 70 50 20 100\nmedium 80 80 20 200\nslow 200 100 35 400\n"
 
+// The responses are the ones in Wang and Saksena's paper.
+const three_tasks_report = """
+  Every deadline is met, at a processor load of 71.1%.
+  Pairs of tasks in which one can preempt the other: 1 of 3
+  Sum of all the stack sizes: 700 bytes
+  Stack requirement: 500 bytes
+
+  task    priority  threshold  blocking  response  deadline
+  fast           2          2        20        40        50
+  medium         1          2        35        75        80
+  slow           0          1         0        95       100
+
+  The heaviest chain, in which each task is preempted by the next:
+  task  frame  total
+  slow    400    400
+  fast    100    500
+
+  """
+
 // Runs a test's commands on a machine that has `three_tasks` in the file `in`.
 fn with_tool(scene: fn()) {
   scenarios.run(main, autostart: false, files: [("in", three_tasks)], scene)
@@ -14,7 +33,7 @@ fn refusal(exit_code: u8, message: Str) -> CommandResult {
 
 test "tasks come from a file or from standard input" with scenarios {
   with_tool(() => {
-    expected = CommandResult { stdout: "3 tasks\n" }
+    expected = CommandResult { stdout: three_tasks_report }
     expect run_command("in") == expected
     expect run_command("", input: three_tasks) == expected
     expect run_command("-", input: three_tasks) == expected
@@ -28,6 +47,34 @@ test "bad input exits with 2" with scenarios {
     expect run_command("", input: "\na 5 5 0 1")
       == refusal(2, "line 2: the cost must be a whole number from 1 to 1000000000000000")
     expect run_command("--nonsense").exit_code == 2
+  })
+}
+
+test "impossible tasks exit with 1, and say why" with scenarios {
+  with_tool(() => {
+    since = "no setting meets every deadline, since"
+    expect run_command("", input: "a 2 9 1 0\nb 4 9 3 0")
+      == refusal(1, "{since} the processor's load is over 100% (about 125.0%)")
+    expect run_command("", input: "a 9 2 3 0\nb 9 9 1 0")
+      == refusal(1, "{since} a costs more than its deadline")
+    expect run_command("", input: "a 99 5 3 0\nb 99 99 1 0\nc 99 5 3 0")
+      == refusal(1, "{since} none of these can be below all the others: a, c")
+  })
+}
+
+test "an analysis that can't finish exits with 4" with scenarios {
+  with_tool(() => {
+    since = "can't tell whether the deadlines can be met, since a busy period"
+    expect run_command("in --max-steps 2")
+      == refusal(4, "{since} takes more steps to analyze than --max-steps allows")
+
+    half_each = """
+      a 200000000000002 1000000000000000 100000000000001 0
+      b 200000000000000 1000000000000000 100000000000000 0
+      """
+
+    expect run_command("", input: half_each)
+      == refusal(4, "{since} lasts more than 1000000000000000000 ticks")
   })
 }
 

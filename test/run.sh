@@ -19,9 +19,12 @@ expect_text() {
 }
 
 printf 'a 10 10 2 64\nb 20 20 5 128\n' > in
-printf '2 tasks\n' > expected
 expect_exit 0 "$PROGRAM" in
-diff expected out
+expect_text out 'Stack requirement: 128 bytes'
+
+printf 'a 10 1 2 64\n' > late
+expect_exit 1 "$PROGRAM" late
+expect_text err 'a costs more than its deadline'
 
 expect_exit 2 "$PROGRAM" missing
 expect_text err 'no such file or folder'
