@@ -7,12 +7,14 @@ import ./load
 import ./plan { Plan }
 import ./report
 import ./search { Impossible }
+import ./simulation { Effort }
 import ./task_list { TaskList }
 
 // Assigns priorities and preemption thresholds so that tasks fit in the smallest shared stack.
 // Each line of FILE, or of standard input, is: name period deadline cost stack
 data Options {
   file: cli.FileOrDash?,
+  max_jobs: Limit = 1_000_000,     // cut a simulated run short after this many jobs
   max_steps: Limit = 100_000_000,  // give up if analyzing one task takes more steps than this
 }
 
@@ -38,7 +40,8 @@ fn main() -> u8 {
     }
   }
 
-  io.with_stdout(add => add(report.text(list, best))) catch e {
+  outcome = simulation.confirm(best, Effort { max_jobs: options.max_jobs })
+  io.with_stdout(add => add(report.text(list, best, outcome))) catch e {
     return report_failure(:lost_output, "the output is incomplete: {e}")
   }
 

@@ -10,15 +10,18 @@ const three_tasks_report = """
   Sum of all the stack sizes: 700 bytes
   Stack requirement: 500 bytes
 
-  task    priority  threshold  blocking  response  deadline
-  fast           2          2        20        40        50
-  medium         1          2        35        75        80
-  slow           0          1         0        95       100
+  task    priority  threshold  blocking  response  simulated  deadline
+  fast           2          2        20        40         40        50
+  medium         1          2        35        75         75        80
+  slow           0          1         0        95         95       100
 
   The heaviest chain, in which each task is preempted by the next:
   task  frame  total
   slow    400    400
   fast    100    500
+
+  Simulated 14 jobs in 4 runs, and none missed its deadline.
+  Deepest simulated stack: 500 bytes
 
   """
 
@@ -37,6 +40,12 @@ test "tasks come from a file or from standard input" with scenarios {
     expect run_command("in") == expected
     expect run_command("", input: three_tasks) == expected
     expect run_command("-", input: three_tasks) == expected
+  })
+}
+
+test "it says when simulated runs were cut short" with scenarios {
+  with_tool(() => {
+    expect run_command("in --max-jobs 1").stdout.ends_with("(see --max-jobs): 2\n")
   })
 }
 

@@ -2,10 +2,16 @@
 import unicode
 import ./load
 import ./plan { Plan }
+import ./simulation { Outcome }
 import ./task_list { TaskList }
 
-pub fn text(list: TaskList, plan: Plan) -> Text {
-  [summary(plan), settings_table(list, plan), chain_table(list, plan)].join("\n")
+pub fn text(list: TaskList, plan: Plan, outcome: Outcome) -> Text {
+  [
+    summary(plan),
+    settings_table(list, plan, outcome),
+    chain_table(list, plan),
+    confirmation(outcome),
+  ].join("\n")
 }
 
 fn summary(plan: Plan) -> Text {
@@ -22,9 +28,9 @@ fn summary(plan: Plan) -> Text {
     """
 }
 
-fn settings_table(list: TaskList, plan: Plan) -> Text {
+fn settings_table(list: TaskList, plan: Plan, outcome: Outcome) -> Text {
   var rows: List<List<Text>> = [
-    ["task", "priority", "threshold", "blocking", "response", "deadline"],
+    ["task", "priority", "threshold", "blocking", "response", "simulated", "deadline"],
   ]
   for priority, task in reverse plan.settings.tasks {
     rows.push(row(list.name(task), [
@@ -32,6 +38,7 @@ fn settings_table(list: TaskList, plan: Plan) -> Text {
       plan.settings.thresholds[priority],
       plan.settings.blocking(priority),
       plan.responses[priority],
+      outcome.responses[priority],
       task.deadline,
     ]))
   }
@@ -48,6 +55,20 @@ fn chain_table(list: TaskList, plan: Plan) -> Text {
   }
 
   "The heaviest chain, in which each task is preempted by the next:\n{format(rows)}"
+}
+
+fn confirmation(outcome: Outcome) -> Text {
+  var lines = """
+    Simulated {outcome.jobs} jobs in {outcome.runs} runs, and none missed its deadline.
+    Deepest simulated stack: {outcome.peak_stack} bytes
+
+    """
+
+  if outcome.runs_cut_short > 0 {
+    lines.add("Runs that were too long to finish (see --max-jobs): {outcome.runs_cut_short}\n")
+  }
+
+  lines
 }
 
 fn row(name: Str, numbers: [Int]) -> List<Text> {

@@ -16,7 +16,8 @@ test "the printed chain can nest under the printed settings, and adds up to the 
   lines = tasks.map(task => "t{task.id} {task.period} {task.deadline} {task.cost} {task.stack}")
   list = task_list.parse(lines.join("\n"))
   settings = search.fewest_preemptions(tasks, plenty_of_steps) catch Impossible(_) { return }
-  report = text(list, try plan.check(settings, plenty_of_steps))
+  checked = try plan.check(settings, plenty_of_steps)
+  report = text(list, checked, simulation.confirm(checked, simulation.Effort { max_jobs: 1000 }))
 
   printed = rows_under(report, "priority  threshold")
   expect printed.map(words => words[0]).sorted() == ["t0", "t1", "t2", "t3", "t4", "t5"]
@@ -33,4 +34,5 @@ test "the printed chain can nest under the printed settings, and adds up to the 
   }
 
   expect report.contains("Stack requirement: {total} bytes\n")
+  expect report.contains("Deepest simulated stack: {total} bytes\n")
 }

@@ -1,0 +1,103 @@
+// Confirms a plan by running its tasks in the simulated kernel.
+import ./analysis { max_busy_ticks }
+import ./kernel { Kernel }
+import ./plan { Plan }
+import ./task_list { Task, Ticks }
+
+pub data Effort {
+  max_jobs: Size,  // a run stops releasing jobs after this many
+}
+
+pub data Outcome {
+  runs: Int,
+  runs_cut_short: Int,
+  jobs: Int,
+  peak_stack: Int,
+  responses: List<Int>,  // the longest that was seen for each priority
+}
+
+pub fn confirm(plan: Plan, effort: Effort) -> Outcome {
+  claim result.peak_stack <= plan.heaviest.bytes
+
+  var kernel = Kernel.new(plan.settings), runs = 1, runs_cut_short = 0
+  run_chain(edit kernel, plan.heaviest.priorities)
+
+  for priority in 0..plan.settings.tasks.size {
+    runs += 1
+    if run_worst_case(edit kernel, priority, effort.max_jobs) is :cut_short { runs_cut_short += 1 }
+  }
+
+  for priority, response in kernel.worst_responses {
+    if response > plan.responses[priority] { panic("a job was slower than the analysis allows") }
+  }
+
+  Outcome {
+    runs,
+    runs_cut_short,
+    jobs: kernel.finished_jobs,
+    peak_stack: kernel.peak_stack,
+    responses: kernel.worst_responses,
+  }
+}
+
+// Releases each task of the chain just after the one before it has started.
+fn run_chain(edit kernel: Kernel, priorities: [Size]) {
+  for priority in priorities { start_now(edit kernel, priority) }
+  kernel.finish_run()
+}
+
+// Just after its longest blocker has started, releases the task along with all the higher ones.
+fn run_worst_case(edit kernel: Kernel, priority: Size, max_jobs: Size) -> Ending {
+  if kernel.settings.blocker(priority) is some(blocker) { start_now(edit kernel, blocker) }
+
+  timers = List.filled_by(kernel.settings.tasks.size - priority, above => {
+    Timer { time: 0, priority: priority + above }
+  })
+
+  run_timers(edit kernel, timers, max_jobs, task => Arrival { cost: task.cost, gap: task.period })
+}
+
+fn start_now(edit kernel: Kernel, priority: Size) {
+  kernel.release(priority, kernel.settings.tasks[priority].cost)
+  kernel.dispatch()
+}
+
+// A task's next release.
+data Timer { time: Int, priority: Size }
+
+fn is_earlier(a: Timer, b: Timer) -> Bool { a.time < b.time }
+
+data Arrival {
+  cost: Ticks,
+  gap: Int,  // the time until the task's next release
+}
+
+type Ending = caught_up | cut_short
+
+// Releases jobs until every timer has gone off and the processor has caught up.
+fn run_timers(
+  edit kernel: Kernel,
+  take first_timers: List<Timer>,
+  max_jobs: Size,
+  arrival_of: fn(Task) -> Arrival,
+) -> Ending {
+  last_start = first_timers.map(timer => timer.time).max() else 0
+  var timers = Heap.of(first_timers, is_earlier), released = 0, ending = Ending.caught_up
+  while timers.peek() is some(timer) {
+    Timer { time, priority } = timer
+    kernel.run_until(time)
+    if time > last_start and kernel.is_idle() { break }
+    if released == max_jobs or time > max_busy_ticks {
+      ending = :cut_short
+      break
+    }
+
+    arrival = arrival_of(kernel.settings.tasks[priority])
+    kernel.release(priority, arrival.cost)
+    released += 1
+    timers.replace_first(Timer { time: time + arrival.gap, priority }, is_earlier)
+  }
+
+  kernel.finish_run()
+  ending
+}
