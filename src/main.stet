@@ -14,6 +14,8 @@ import ./task_list { TaskList }
 // Each line of FILE, or of standard input, is: name period deadline cost stack
 data Options {
   file: cli.FileOrDash?,
+  runs: Size = 100,                // how many random runs to simulate, besides the worst cases
+  seed: Int = 1,                   // chooses the random runs
   max_jobs: Limit = 1_000_000,     // cut a simulated run short after this many jobs
   max_steps: Limit = 100_000_000,  // give up if analyzing one task takes more steps than this
 }
@@ -40,7 +42,8 @@ fn main() -> u8 {
     }
   }
 
-  outcome = simulation.confirm(best, Effort { max_jobs: options.max_jobs })
+  effort = Effort { random_runs: options.runs, seed: options.seed, max_jobs: options.max_jobs }
+  outcome = simulation.confirm(best, effort)
   io.with_stdout(add => add(report.text(list, best, outcome))) catch e {
     return report_failure(:lost_output, "the output is incomplete: {e}")
   }

@@ -37,15 +37,23 @@ fn refusal(exit_code: u8, message: Str) -> CommandResult {
 test "tasks come from a file or from standard input" with scenarios {
   with_tool(() => {
     expected = CommandResult { stdout: three_tasks_report }
-    expect run_command("in") == expected
-    expect run_command("", input: three_tasks) == expected
-    expect run_command("-", input: three_tasks) == expected
+    expect run_command("in --runs 0") == expected
+    expect run_command("--runs 0", input: three_tasks) == expected
+    expect run_command("--runs 0 -", input: three_tasks) == expected
+  })
+}
+
+test "a seed repeats its random runs" with scenarios {
+  with_tool(() => {
+    first = run_command("in")
+    expect first.stdout.contains("jobs in 104 runs")
+    expect run_command("in --seed 1") == first and run_command("in --seed 2") != first
   })
 }
 
 test "it says when simulated runs were cut short" with scenarios {
   with_tool(() => {
-    expect run_command("in --max-jobs 1").stdout.ends_with("(see --max-jobs): 2\n")
+    expect run_command("in --runs 0 --max-jobs 1").stdout.ends_with("(see --max-jobs): 2\n")
   })
 }
 

@@ -17,7 +17,8 @@ test "the printed chain can nest under the printed settings, and adds up to the 
   list = task_list.parse(lines.join("\n"))
   settings = search.fewest_preemptions(tasks, plenty_of_steps) catch Impossible(_) { return }
   checked = try plan.check(settings, plenty_of_steps)
-  report = text(list, checked, simulation.confirm(checked, simulation.Effort { max_jobs: 1000 }))
+  effort = simulation.Effort { random_runs: 1, seed, max_jobs: 1000 }
+  report = text(list, checked, simulation.confirm(checked, effort))
 
   printed = rows_under(report, "priority  threshold")
   expect printed.map(words => words[0]).sorted() == ["t0", "t1", "t2", "t3", "t4", "t5"]

@@ -1,10 +1,13 @@
 // Confirms a plan by running its tasks in the simulated kernel.
+import random { Rng }
 import ./analysis { max_busy_ticks }
 import ./kernel { Kernel }
 import ./plan { Plan }
 import ./task_list { Task, Ticks }
 
 pub data Effort {
+  random_runs: Size,
+  seed: Int,
   max_jobs: Size,  // a run stops releasing jobs after this many
 }
 
@@ -25,6 +28,12 @@ pub fn confirm(plan: Plan, effort: Effort) -> Outcome {
   for priority in 0..plan.settings.tasks.size {
     runs += 1
     if run_worst_case(edit kernel, priority, effort.max_jobs) is :cut_short { runs_cut_short += 1 }
+  }
+
+  var rng = random.new(effort.seed)
+  for _ in 0..effort.random_runs {
+    runs += 1
+    if run_at_random(edit kernel, edit rng, effort.max_jobs) is :cut_short { runs_cut_short += 1 }
   }
 
   for priority, response in kernel.worst_responses {
@@ -57,6 +66,27 @@ fn run_worst_case(edit kernel: Kernel, priority: Size, max_jobs: Size) -> Ending
   run_timers(edit kernel, timers, max_jobs, task => Arrival { cost: task.cost, gap: task.period })
 }
 
+// The worst cases are the ones that the theory predicts, and these runs look for one that it
+// missed. Even the rarest tasks begin close together, or they would hardly ever meet.
+fn run_at_random(edit kernel: Kernel, edit rng: Rng, max_jobs: Size) -> Ending {
+  tasks = kernel.settings.tasks
+  total_cost = tasks.sum(task => task.cost)
+  timers = List.filled_by(tasks.size, priority => {
+    Timer { time: rng.below(min(tasks[priority].period, total_cost)), priority }
+  })
+
+  run_timers(edit kernel, timers, max_jobs, task => random_arrival(edit rng, task))
+}
+
+// Most jobs take their whole cost and come as often as they may, which keeps the processor busy.
+fn random_arrival(edit rng: Rng, task: Task) -> Arrival {
+  Arrival {
+    cost: if rng.below(8) == 0 { rng.between(1, task.cost) } else { task.cost },
+    gap: task.period + if rng.below(8) == 0 { rng.between(1, task.period) } else { 0 },
+    is_after_dispatch: rng.below(8) == 0,
+  }
+}
+
 fn start_now(edit kernel: Kernel, priority: Size) {
   kernel.release(priority, kernel.settings.tasks[priority].cost)
   kernel.dispatch()
@@ -69,7 +99,8 @@ fn is_earlier(a: Timer, b: Timer) -> Bool { a.time < b.time }
 
 data Arrival {
   cost: Ticks,
-  gap: Int,  // the time until the task's next release
+  gap: Int,                         // the time until the task's next release
+  is_after_dispatch: Bool = false,  // it just misses the kernel's choice at that tick
 }
 
 type Ending = caught_up | cut_short
@@ -93,6 +124,7 @@ fn run_timers(
     }
 
     arrival = arrival_of(kernel.settings.tasks[priority])
+    if arrival.is_after_dispatch { kernel.dispatch() }
     kernel.release(priority, arrival.cost)
     released += 1
     timers.replace_first(Timer { time: time + arrival.gap, priority }, is_earlier)
