@@ -1,0 +1,31 @@
+#!/bin/sh
+# Runs the built program on far more tasks than a meter has, and on the largest numbers.
+set -e
+
+# A thousand tasks at 70% load, with periods that span four orders of magnitude.
+awk 'BEGIN {
+  for (i = 0; i < 1000; i++) {
+    period = 1000000 * 10 ^ ((i * 377 % 1000) / 250)
+    printf "t%d %.0f %.0f %.0f %d\n", i, period, period, period * 0.0007, 64 + i * 91 % 2000
+  }
+}' > many
+"$PROGRAM" many > out
+
+# Each task's simulated response is the analysis's, and the stack is as deep as the chain's frames.
+awk '
+  /^t[0-9]/ && NF == 7 { tasks++; if ($5 != $6 || $5 > $7) wrong++ }
+  /^t[0-9]/ && NF == 3 { links++; frames += $2 }
+  /^Stack requirement:/ { requirement = $3 }
+  /^Deepest simulated stack:/ { deepest = $4 }
+  END { exit !(tasks == 1000 && !wrong && links > 1 && frames == requirement && deepest == frames) }
+' out || { echo "the report for many tasks is wrong"; exit 1; }
+
+cat > extremes <<'END'
+fast 2 2 1 4294967295
+slow 1000000000000000 1000000000000000 500000000000000 4294967295
+END
+"$PROGRAM" extremes --runs 3 > out
+grep -q '^slow  *0  *0  *0  *1000000000000000 ' out
+grep -qx 'Stack requirement: 8589934590 bytes' out
+grep -qx 'Deepest simulated stack: 8589934590 bytes' out
+grep -qx 'Runs that were too long to finish (see --max-jobs): 4' out
