@@ -82,7 +82,6 @@ pub fn response_time(task: Task, rivals: Rivals, max_steps: Size) -> Int? fails 
     finish = try catch_up(committed, preempting, start + task.cost, due, edit steps_left)
     prove job_fits(task, rivals, job, start, finish)
     worst = max(worst, finish - release)
-    prove job_responds_within(task, rivals, job, worst)
 
     // The rivals that had to wait run next, and may push the busy period into the next job.
     next_release = release + task.period

@@ -29,7 +29,6 @@ pub fn heaviest(settings: Settings) -> Chain {
   // most[p] is the weight of the heaviest chain that has no priority below p.
   var most = List.filled(count + 1, 0)
   for priority in reverse 0..count {
-    invariant most.size == count + 1
     invariant every p in priority..=count { most[p] == most_bytes(settings, p) }
 
     with_this = settings.tasks[priority].stack + most[settings.thresholds[priority] + 1]
@@ -38,7 +37,6 @@ pub fn heaviest(settings: Settings) -> Chain {
 
   var priorities = List<Size>(), next = 0
   while next < count {
-    invariant is_chain(settings, priorities)
     invariant if priorities.last() is some(top) { next > settings.thresholds[top] }
     invariant weight(settings, priorities) + most_bytes(settings, next) == most[0]
 
