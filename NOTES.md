@@ -12,3 +12,15 @@
 5. Every task that I listed gets a setting, and none is dropped or repeated.
 6. I'm only told that my tasks can't meet their deadlines if no setting would do.
 7. No other setting that meets the deadlines needs less stack.
+
+## Other rules
+- There's one processor and one stack. A job runs to its end without waiting for anything, and holds its whole frame from its start until then.
+- A period is the least time between releases. A task may be released later than that, and at any offset from the others.
+- A deadline may be longer than its period. A task's jobs then run in the order of their releases.
+- A lower task blocks for its whole cost, and not one tick less, since a release can come just after it starts. So the results hold even if events fall between ticks.
+- Priorities run from 0, with no gaps.
+- The settings leave only the preemptions that no working setting can avoid, even where removing one saves no stack. So they don't depend on the stack sizes.
+- Where several tasks could take a priority, the lower one goes to the longer deadline, and then to the task that's listed later.
+- Times are from 1 to 10^15, and stack sizes from 0 to 2^32 - 1, so that the arithmetic fits in 64 bits. For the same reason, the analysis gives up on a busy period of more than 10^18.
+- A name is any printable UTF-8 with no space or `#`, and can't be used twice. A list with no tasks is bad input.
+- A task whose stack size is 0 is left out of the printed chain.
