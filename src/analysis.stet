@@ -3,6 +3,8 @@
 // A task's worst case begins when a lower task that it can't preempt has just started, and it and
 // all the higher tasks are released together, and then again as often as they may be. Each of its
 // jobs is checked until the processor has caught up, since a later one can be the slowest.
+part proofs/analysis
+
 import ./task_list { Task, max_ticks }
 
 // As long as the tasks don't overload the processor, no sum up to this time overflows.
@@ -42,6 +44,15 @@ pub spec fn job_responds_within(task: Task, rivals: Rivals, job: Int, response: 
   }
 }
 
+// By `time`, the processor can have done `backlog` and all that the tasks have released.
+spec fn is_done_by(backlog: Int, tasks: [Task], time: Int) -> Bool {
+  backlog + work(tasks, time) <= time
+}
+
+spec fn has_caught_up(task: Task, rivals: Rivals, jobs: Int, time: Int) -> Bool {
+  0 < time and is_done_by(rivals.blocking + jobs * task.cost, rivals.higher, time)
+}
+
 // The processor has caught up by `end`, and the task has released no more than `jobs` jobs.
 pub spec fn busy_period_ends(task: Task, rivals: Rivals, jobs: Int, end: Int) -> Bool {
   0 < end <= jobs * task.period
@@ -63,15 +74,33 @@ pub fn response_time(task: Task, rivals: Rivals, max_steps: Size) -> Int? fails 
     response <= task.deadline and responds_within(task, rivals, response)
   }
 
+  // It's no more cautious than it has to be. The inequalities have no solution with a shorter
+  // response, or if it refuses the task, with one that meets the deadline.
+  claim if succeeds and result is some(response) { not responds_within(task, rivals, response - 1) }
+  claim if succeeds and result is none { not responds_within(task, rivals, task.deadline) }
+
   var steps_left = max_steps, worst = 0, job = 0, previous_finish = 0
   loop {
     invariant 0 <= job and 0 <= previous_finish and worst <= task.deadline
     invariant every earlier in 0..job { job_responds_within(task, rivals, earlier, worst) }
+    invariant is_in_busy_period(task, rivals, job)
+    invariant if job == 0 {
+      previous_finish == 0
+    } else {
+      runs_until(task, rivals, job - 1, previous_finish)
+    }
+
+    invariant not responds_within(task, rivals, worst - 1)
 
     release = job * task.period
     if release > max_busy_ticks { fail GaveUp.too_long }
     due = release + task.deadline
     backlog = rivals.blocking + job * task.cost
+
+    proof starts_after_previous(task, rivals, job, previous_finish)
+    prove if responds_within(task, rivals, task.deadline) {
+      job_responds_within(task, rivals, job, task.deadline)
+    }
 
     // The job starts when the processor first has a tick to spare for it.
     first_tick = try catch_up(backlog + 1, rivals.higher, previous_finish + 1, due, edit steps_left)
@@ -79,8 +108,19 @@ pub fn response_time(task: Task, rivals: Rivals, max_steps: Size) -> Int? fails 
 
     committed = backlog + task.cost + released_work(rivals.higher[..rivals.waiting], first_tick)
     preempting = rivals.higher[rivals.waiting..]
+    prove every other_start: Int, other_finish: Int {
+      if job_fits(task, rivals, job, other_start, other_finish) {
+        start + task.cost <= other_finish and is_done_by(committed, preempting, other_finish)
+      }
+    } by {
+      prove is_done_by(backlog + 1, rivals.higher, other_start + 1)
+      work_grows(rivals.higher[..rivals.waiting], first_tick, other_start + 1)
+    }
+
     finish = try catch_up(committed, preempting, start + task.cost, due, edit steps_left)
     prove job_fits(task, rivals, job, start, finish)
+    prove runs_until(task, rivals, job, finish)
+    proof slow_job_counts(task, rivals, job, finish, finish - release - 1)
     worst = max(worst, finish - release)
 
     // The rivals that had to wait run next, and may push the busy period into the next job.
@@ -89,6 +129,10 @@ pub fn response_time(task: Task, rivals: Rivals, max_steps: Size) -> Int? fails 
     if idle is some(end) {
       prove busy_period_ends(task, rivals, job + 1, end)
       return worst
+    }
+
+    prove every end: Int { not busy_period_ends(task, rivals, job + 1, end) } by {
+      if has_caught_up(task, rivals, job + 1, end) { fits_once_caught_up(task, rivals, job, end) }
     }
 
     job += 1
@@ -100,17 +144,32 @@ pub fn response_time(task: Task, rivals: Rivals, max_steps: Size) -> Int? fails 
 // `backlog` and all that the tasks have released, or none if there's no such time.
 fn catch_up(backlog: Int, tasks: [Task], earliest: Int, latest: Int, edit steps_left: Size) -> Int?
     fails GaveUp {
+  proved require earliest >= 0
+
   claim if succeeds and result is some(time) {
     earliest <= time <= latest and backlog + work(tasks, time) <= time
   }
 
+  claim if succeeds {
+    every other in earliest..=latest {
+      if is_done_by(backlog, tasks, other) { result is some(time) and time <= other }
+    }
+  }
+
   var time = earliest
   while time <= latest {
+    invariant earliest <= time
+    invariant every sooner in earliest..time { not is_done_by(backlog, tasks, sooner) }
+
     if steps_left == 0 { fail GaveUp.too_many_steps }
     steps_left -= 1
 
     needed = backlog + released_work(tasks, time)
     if needed <= time { return time }
+    prove every sooner in time..needed { not is_done_by(backlog, tasks, sooner) } by {
+      work_grows(tasks, time, sooner)
+    }
+
     time = needed
   }
 

@@ -38,5 +38,14 @@ pub fn Settings.blocker(self, priority: Size) -> Size? {
 pub fn Settings.blocking(self, priority: Size) -> Size {
   require priority < @tasks.size
 
+  // It's the cost of the longest lower task that can't be preempted, and no more.
+  claim every lower in 0..priority {
+    if priority <= @thresholds[lower] { @tasks[lower].cost <= result }
+  }
+
+  claim result == 0 or any lower in 0..priority {
+    priority <= @thresholds[lower] and @tasks[lower].cost == result
+  }
+
   if @blocker(priority) is some(lower) { @tasks[lower].cost } else { 0 }
 }

@@ -1,0 +1,61 @@
+part of analysis
+
+pub proof fn work_grows(tasks: [Task], earlier: Int, later: Int) {
+  require 0 <= earlier <= later
+
+  claim 0 <= work(tasks, earlier) <= work(tasks, later)
+
+  prove every task in tasks {
+    0 <= earlier.ceil_div(task.period) * task.cost <= later.ceil_div(task.period) * task.cost
+  }
+}
+
+// A job is over by any time at which the processor has caught up with it.
+proof fn fits_once_caught_up(task: Task, rivals: Rivals, job: Int, time: Int) {
+  require job >= 0, has_caught_up(task, rivals, job + 1, time)
+
+  claim job_fits(task, rivals, job, time - task.cost, time)
+
+  work_grows(rivals.higher, 0, time)
+  work_grows(rivals.higher, time - task.cost + 1, time)
+  work_grows(rivals.higher[..rivals.waiting], time - task.cost + 1, time)
+}
+
+// No start and finish that satisfy the job's inequalities end before this time.
+spec fn runs_until(task: Task, rivals: Rivals, job: Int, time: Int) -> Bool {
+  every start: Int, finish: Int {
+    if job_fits(task, rivals, job, start, finish) { time <= finish }
+  }
+}
+
+proof fn starts_after_previous(task: Task, rivals: Rivals, job: Int, previous_finish: Int) {
+  require job >= 0
+  require if job == 0 {
+    previous_finish == 0
+  } else {
+    runs_until(task, rivals, job - 1, previous_finish)
+  }
+
+  claim every start: Int, finish: Int {
+    if job_fits(task, rivals, job, start, finish) { previous_finish <= start }
+  } by {
+    if job > 0 {
+      work_grows(rivals.higher, start, start + 1)
+      fits_once_caught_up(task, rivals, job - 1, start)
+    }
+  }
+}
+
+// The busy period can't end before this job.
+spec fn is_in_busy_period(task: Task, rivals: Rivals, job: Int) -> Bool {
+  every jobs: Int, end: Int {
+    if busy_period_ends(task, rivals, jobs, end) { job < jobs }
+  }
+}
+
+proof fn slow_job_counts(task: Task, rivals: Rivals, job: Int, finish: Int, response: Int) {
+  require job >= 0, is_in_busy_period(task, rivals, job), runs_until(task, rivals, job, finish)
+  require job * task.period + response < finish
+
+  claim not responds_within(task, rivals, response)
+}
