@@ -25,6 +25,13 @@ pub spec fn work(tasks: [Task], time: Int) -> Int {
   tasks.sum(task => time.ceil_div(task.period) * task.cost)
 }
 
+// These tasks never get far ahead of the processor, as is so whenever their load is at most 100%.
+pub spec fn is_sustainable(tasks: [Task]) -> Bool {
+  every time: Int {
+    if time >= 0 { work(tasks, time) <= time + max_ticks }
+  }
+}
+
 // The job numbered `job`, from 0, has started by `start` and ended by `finish`. A rival that's
 // released just at `start` goes first.
 pub spec fn job_fits(task: Task, rivals: Rivals, job: Int, start: Int, finish: Int) -> Bool {
