@@ -7,7 +7,7 @@ part proofs/analysis
 
 import ./task_list { Task, max_ticks }
 
-// As long as the tasks don't overload the processor, no sum up to this time overflows.
+// The analysis stops at this time, so that its sums fit in 64 bits.
 pub const max_busy_ticks = 1000 * max_ticks
 
 // All that can delay a task.
@@ -77,6 +77,10 @@ pub spec fn responds_within(task: Task, rivals: Rivals, response: Int) -> Bool {
 // Returns the task's longest time from a release to the end of that job, or none if it can miss
 // its deadline.
 pub fn response_time(task: Task, rivals: Rivals, max_steps: Size) -> Int? fails GaveUp {
+  proved require is_sustainable([task]), is_sustainable(rivals.higher)
+
+  // No sum overflows.
+  claim never panics
   claim if succeeds and result is some(response) {
     response <= task.deadline and responds_within(task, rivals, response)
   }
@@ -85,6 +89,10 @@ pub fn response_time(task: Task, rivals: Rivals, max_steps: Size) -> Int? fails 
   // response, or if it refuses the task, with one that meets the deadline.
   claim if succeeds and result is some(response) { not responds_within(task, rivals, response - 1) }
   claim if succeeds and result is none { not responds_within(task, rivals, task.deadline) }
+
+  proof slice_is_sustainable(rivals.higher, 0, rivals.waiting)
+  proof slice_is_sustainable(rivals.higher, rivals.waiting, rivals.higher.size)
+  proof slow_job_counts(task, rivals, 0, 0, -1)
 
   var steps_left = max_steps, worst = 0, job = 0, previous_finish = 0
   loop {
@@ -102,6 +110,7 @@ pub fn response_time(task: Task, rivals: Rivals, max_steps: Size) -> Int? fails 
     release = job * task.period
     if release > max_busy_ticks { fail GaveUp.too_long }
     due = release + task.deadline
+    prove job * task.cost == work([task], release) <= release + max_ticks
     backlog = rivals.blocking + job * task.cost
 
     proof starts_after_previous(task, rivals, job, previous_finish)
@@ -151,8 +160,10 @@ pub fn response_time(task: Task, rivals: Rivals, max_steps: Size) -> Int? fails 
 // `backlog` and all that the tasks have released, or none if there's no such time.
 fn catch_up(backlog: Int, tasks: [Task], earliest: Int, latest: Int, edit steps_left: Size) -> Int?
     fails GaveUp {
-  proved require earliest >= 0
+  proved require is_sustainable(tasks), 0 <= backlog <= 3 * max_busy_ticks
+  proved require earliest >= 0, latest <= max_busy_ticks + max_ticks
 
+  claim never panics
   claim if succeeds and result is some(time) {
     earliest <= time <= latest and backlog + work(tasks, time) <= time
   }
@@ -184,7 +195,19 @@ fn catch_up(backlog: Int, tasks: [Task], earliest: Int, latest: Int, edit steps_
 }
 
 fn released_work(tasks: [Task], time: Int) -> Int {
-  claim result == work(tasks, time)
+  proved require is_sustainable(tasks), 0 <= time <= max_busy_ticks + max_ticks
 
-  tasks.sum(task => time.ceil_div(task.period) * task.cost)
+  claim never panics
+  claim result == work(tasks, time)
+  claim 0 <= result <= time + max_ticks
+
+  var total = 0
+  for done, task in tasks {
+    invariant 0 <= total and total == work(tasks[..done], time)
+
+    proof slice_is_sustainable(tasks, 0, done + 1)
+    total += time.ceil_div(task.period) * task.cost
+  }
+
+  total
 }

@@ -1,6 +1,6 @@
 // A Plan is settings that have passed the analysis. It's all that the program ever proposes, so a
 // mistake in the search can't put a late task in a meter.
-import ./analysis { Rivals, responds_within }
+import ./analysis { Rivals, is_sustainable, responds_within }
 import ./chain { Chain }
 import ./settings { Settings }
 
@@ -21,10 +21,17 @@ pub type Plan {
 
 // Returns none if a task can miss its deadline.
 pub fn check(take settings: Settings, max_steps: Size) -> Plan? {
+  proved require is_sustainable(settings.tasks)
+
+  // No sum of times overflows. The stack sizes of over 2^31 tasks could.
+  claim never panics except [chain.heaviest]
   claim if succeeds and result is some(plan) { plan.settings == old settings }
 
   var responses = List<Int>()
   for priority, task in settings.tasks {
+    proof analysis.slice_is_sustainable(settings.tasks, priority, priority + 1)
+    proof analysis.slice_is_sustainable(settings.tasks, priority + 1, settings.tasks.size)
+    prove settings.tasks[priority..priority + 1] == [task]
     responses.push(try analysis.response_time(task, rivals_of(settings, priority), max_steps))
   }
 

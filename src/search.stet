@@ -18,8 +18,10 @@
 //
 // So any chain of the result is also a chain of every other working setting, and the result needs
 // the least stack, whatever the sizes are. That's why nothing here looks at them.
+part proofs/search
+
 import bitset { BitSet }
-import ./analysis { Rivals }
+import ./analysis { Rivals, is_sustainable, work }
 import ./load
 import ./settings { Settings }
 import ./task_list { Task }
@@ -40,19 +42,24 @@ pub fn fewest_preemptions(tasks: [Task], max_steps: Size) -> Settings {
   require every task in tasks { task.id < tasks.size }
 
   claim if succeeds { is_permutation(result.tasks, tasks) }
+  claim if succeeds { is_sustainable(result.tasks) }
 
   if load.is_overloaded(tasks) { fail Impossible.overloaded }
 
   by_deadline = tasks.sorted_by(task => task.deadline)
+  proof analysis.reordering_is_sustainable(tasks, by_deadline)
   var search = Search { preemptors: List.filled(tasks.size, BitSet.new()), max_steps }
   loop {
     known = search.preemptions
     settings = search.round(by_deadline)
+    proof analysis.reordering_is_sustainable(by_deadline, settings.tasks)
     if search.preemptions == known { return settings }
   }
 }
 
 fn Search.round(edit self, by_deadline: [Task]) -> Settings {
+  proved require is_sustainable(by_deadline)
+
   claim if succeeds { is_permutation(result.tasks, by_deadline) }
 
   var unplaced = copy by_deadline, tasks = List<Task>(), thresholds = List<Size>()
@@ -60,6 +67,7 @@ fn Search.round(edit self, by_deadline: [Task]) -> Settings {
   while not unplaced.is_empty() {
     invariant is_permutation(tasks + unplaced, by_deadline)
 
+    proof rest_is_sustainable(by_deadline, tasks, unplaced)
     if @find_lowest(unplaced, blockers.peek()?.cost else 0) is some(index) {
       task = unplaced.remove(index)
       blockers.push(Blocker { priority: tasks.size, cost: task.cost }, is_longer)
@@ -86,6 +94,8 @@ fn is_longer(a: Blocker, b: Blocker) -> Bool { a.cost > b.cost }
 // Returns the index of a task that meets its deadline below all the others, despite the blocking.
 // They're in order of their deadlines, and the last is the likeliest.
 fn Search.find_lowest(self, unplaced: [Task], blocking: Size) -> Size? {
+  proved require is_sustainable(unplaced)
+
   // Whichever is lowest has to wait for at least one job of each of the others.
   least_response = blocking + unplaced.sum(task => task.cost)
 
@@ -95,15 +105,21 @@ fn Search.find_lowest(self, unplaced: [Task], blocking: Size) -> Size? {
 
     preemptors = @preemptors[task.id]
     higher.clear()
-    for rival in unplaced {
+    for done, rival in unplaced {
+      invariant higher == waiters(unplaced[..done], task, preemptors)
+
       if rival.id != task.id and not preemptors.has(rival.id) { higher.push(rival) }
     }
 
     waiting = higher.size
-    for rival in unplaced {
+    for done, rival in unplaced {
+      invariant higher
+        == waiters(unplaced, task, preemptors) + interrupters(unplaced[..done], preemptors)
+
       if preemptors.has(rival.id) { higher.push(rival) }
     }
 
+    proof rivals_are_sustainable(unplaced, index, preemptors)
     rivals = Rivals { blocking, higher, waiting }
     if analysis.response_time(task, rivals, @max_steps) is not none { return index }
   }

@@ -10,6 +10,27 @@ pub proof fn work_grows(tasks: [Task], earlier: Int, later: Int) {
   }
 }
 
+pub proof fn slice_is_sustainable(tasks: [Task], from: Int, to: Int) {
+  require is_sustainable(tasks), 0 <= from <= to <= tasks.size
+
+  claim is_sustainable(tasks[from..to])
+
+  prove every time: Int {
+    if time >= 0 { work(tasks[from..to], time) <= work(tasks, time) }
+  } by {
+    work_grows(tasks[..from], 0, time)
+    work_grows(tasks[to..], 0, time)
+  }
+}
+
+pub proof fn reordering_is_sustainable(tasks: [Task], reordered: [Task]) {
+  require is_sustainable(tasks), is_permutation(reordered, tasks)
+
+  claim is_sustainable(reordered)
+
+  prove every time: Int { work(reordered, time) == work(tasks, time) }
+}
+
 // A job is over by any time at which the processor has caught up with it.
 proof fn fits_once_caught_up(task: Task, rivals: Rivals, job: Int, time: Int) {
   require job >= 0, has_caught_up(task, rivals, job + 1, time)
