@@ -3,7 +3,7 @@
 // A task's worst case begins when a lower task that it can't preempt has just started, and it and
 // all the higher tasks are released together, and then again as often as they may be. Each of its
 // jobs is checked until the processor has caught up, since a later one can be the slowest.
-part proofs/analysis
+part proofs/analysis, proofs/rivals
 
 import ./task_list { Task, max_ticks }
 
