@@ -194,7 +194,7 @@ fn catch_up(backlog: Int, tasks: [Task], earliest: Int, latest: Int, edit steps_
   none
 }
 
-fn released_work(tasks: [Task], time: Int) -> Int {
+pub fn released_work(tasks: [Task], time: Int) -> Int {
   proved require is_sustainable(tasks), 0 <= time <= max_busy_ticks + max_ticks
 
   claim never panics

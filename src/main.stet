@@ -58,6 +58,7 @@ fn read_input(file: cli.FileOrDash?) -> List<u8> {
 
 fn find_plan(list: TaskList, max_steps: Size) -> Plan {
   claim if succeeds { is_permutation(result.settings.tasks, list.tasks) }
+  claim if fails Impossible(_) { not search.has_solution(list.tasks) }
 
   settings = search.fewest_preemptions(list.tasks, max_steps)
   plan.check(settings, max_steps) else panic("the search chose settings that miss a deadline")

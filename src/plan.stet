@@ -13,11 +13,21 @@ pub type Plan {
   claim every priority, task in @settings.tasks {
     @responses[priority] <= task.deadline
       and responds_within(task, rivals_of(@settings, priority), @responses[priority])
+      and not responds_within(task, rivals_of(@settings, priority), @responses[priority] - 1)
   }
 
   claim chain.is_chain(@settings, @heaviest.priorities)
   claim @heaviest.bytes == chain.weight(@settings, @heaviest.priorities)
   claim @heaviest.bytes == chain.most_bytes(@settings, 0)
+
+pub spec fn meets_deadline(settings: Settings, priority: Int) -> Bool {
+  settings.tasks.get(priority) is some(task)
+    and responds_within(task, rivals_of(settings, priority), task.deadline)
+}
+
+pub spec fn meets_deadlines(settings: Settings) -> Bool {
+  every priority in 0..settings.tasks.size { meets_deadline(settings, priority) }
+}
 
 // Returns none if a task can miss its deadline.
 pub fn check(take settings: Settings, max_steps: Size) -> Plan? {
@@ -26,27 +36,44 @@ pub fn check(take settings: Settings, max_steps: Size) -> Plan? {
   // No sum of times overflows. The stack sizes of over 2^31 tasks could.
   claim never panics except [chain.heaviest]
   claim if succeeds and result is some(plan) { plan.settings == old settings }
+  claim if succeeds { (result is not none) == meets_deadlines(old settings) }
 
   var responses = List<Int>()
   for priority, task in settings.tasks {
     proof analysis.slice_is_sustainable(settings.tasks, priority, priority + 1)
     proof analysis.slice_is_sustainable(settings.tasks, priority + 1, settings.tasks.size)
     prove settings.tasks[priority..priority + 1] == [task]
+    prove meets_deadline(settings, priority)
+      == responds_within(task, rivals_of(settings, priority), task.deadline)
     responses.push(try analysis.response_time(task, rivals_of(settings, priority), max_steps))
+  }
+
+  prove every priority in 0..settings.tasks.size { meets_deadline(settings, priority) } by {
+    task = settings.tasks[priority]
+    analysis.longer_response_holds(
+      task,
+      rivals_of(settings, priority),
+      responses[priority],
+      task.deadline,
+    )
   }
 
   heaviest = chain.heaviest(settings)
   Plan { settings, responses, heaviest }
 }
 
-fn rivals_of(settings: Settings, priority: Size) -> Rivals {
+pub fn rivals_of(settings: Settings, priority: Size) -> Rivals {
   require priority < settings.tasks.size
+
+  claim never panics
+  claim terminates
 
   // No lower task that can block is overlooked, and nor is any higher task.
   claim every lower in 0..priority {
     if priority <= settings.thresholds[lower] { settings.tasks[lower].cost <= result.blocking }
   }
 
+  claim result.blocking == settings.blocking(priority)
   claim result.higher == settings.tasks[priority + 1..]
   claim result.higher[result.waiting..] == settings.tasks[settings.thresholds[priority] + 1..]
 

@@ -18,11 +18,12 @@
 //
 // So any chain of the result is also a chain of every other working setting, and the result needs
 // the least stack, whatever the sizes are. That's why nothing here looks at them.
-part proofs/search
+part proofs/search, proofs/forced
 
 import bitset { BitSet }
-import ./analysis { Rivals, is_sustainable, work }
+import ./analysis { Rivals, has_no_repeats, is_subset, is_sustainable, responds_within, work }
 import ./load
+import ./plan { meets_deadline, meets_deadlines, rivals_of }
 import ./settings { Settings }
 import ./task_list { Task }
 
@@ -37,19 +38,38 @@ type Search {
   max_steps: Size,
 }
 
+// The settings have each of the tasks once, and pass the deadline analysis.
+pub spec fn is_solution(settings: Settings, tasks: [Task]) -> Bool {
+  is_permutation(settings.tasks, tasks) and meets_deadlines(settings)
+}
+
+pub spec fn has_solution(tasks: [Task]) -> Bool {
+  any settings: Settings { is_solution(settings, tasks) }
+}
+
 // Returns the settings that meet every deadline with the fewest preemptions.
 pub fn fewest_preemptions(tasks: [Task], max_steps: Size) -> Settings {
   require every task in tasks { task.id < tasks.size }
+  proved require has_no_repeats(tasks)
 
+  // The tasks are only called impossible if no setting would do.
+  claim if fails Impossible(_) { not has_solution(tasks) }
   claim if succeeds { is_permutation(result.tasks, tasks) }
   claim if succeeds { is_sustainable(result.tasks) }
 
-  if load.is_overloaded(tasks) { fail Impossible.overloaded }
+  if load.is_overloaded(tasks) {
+    proof overload_has_no_solution(tasks)
+    fail Impossible.overloaded
+  }
 
   by_deadline = tasks.sorted_by(task => task.deadline)
   proof analysis.reordering_is_sustainable(tasks, by_deadline)
+  proof order_is_ignored(tasks, by_deadline)
   var search = Search { preemptors: List.filled(tasks.size, BitSet.new()), max_steps }
   loop {
+    invariant search.preemptors.size == tasks.size
+    invariant are_all_forced(search.preemptors, by_deadline)
+
     known = search.preemptions
     settings = search.round(by_deadline)
     proof analysis.reordering_is_sustainable(by_deadline, settings.tasks)
@@ -58,15 +78,27 @@ pub fn fewest_preemptions(tasks: [Task], max_steps: Size) -> Settings {
 }
 
 fn Search.round(edit self, by_deadline: [Task]) -> Settings {
-  proved require is_sustainable(by_deadline)
+  proved require is_sustainable(by_deadline),
+    is_by_deadline(by_deadline),
+    has_no_repeats(by_deadline)
+  proved require are_all_forced(@preemptors, by_deadline)
 
+  claim @preemptors.size == old @preemptors.size
+  claim are_all_forced(@preemptors, by_deadline)
+  claim if fails Impossible(_) { not has_solution(by_deadline) }
   claim if succeeds { is_permutation(result.tasks, by_deadline) }
 
   var unplaced = copy by_deadline, tasks = List<Task>(), thresholds = List<Size>()
   var blockers = Heap<Blocker>()
   while not unplaced.is_empty() {
-    invariant is_permutation(tasks + unplaced, by_deadline)
+    invariant is_permutation(tasks + unplaced, by_deadline) and is_by_deadline(unplaced)
+    invariant @preemptors.size == old @preemptors.size
+    invariant are_all_forced(@preemptors, by_deadline)
+    invariant every blocker in blockers.items() {
+      blocker.priority < tasks.size and blocker.cost == tasks[blocker.priority].cost
+    }
 
+    proof parts_are_apart(by_deadline, tasks, unplaced)
     proof rest_is_sustainable(by_deadline, tasks, unplaced)
     if @find_lowest(unplaced, blockers.peek()?.cost else 0) is some(index) {
       task = unplaced.remove(index)
@@ -74,16 +106,38 @@ fn Search.round(edit self, by_deadline: [Task]) -> Settings {
       tasks.push(task)
       thresholds.push(by_deadline.size - 1)
     } else {
-      longest = blockers.pop(is_longer) else fail Impossible.none_can_be_lowest(unplaced)
-      thresholds[longest.priority] = tasks.size - 1
-      edit preemptors = @preemptors[tasks[longest.priority].id]
-      for task in unplaced {
-        if preemptors.add(task.id) { @preemptions += 1 }
+      longest = blockers.pop(is_longer) else {
+        proof stuck_has_no_solution(by_deadline, tasks, unplaced, @preemptors)
+        fail Impossible.none_can_be_lowest(unplaced)
       }
+
+      proof all_preempt_blocker(by_deadline, tasks, unplaced, @preemptors, longest.priority)
+      thresholds[longest.priority] = tasks.size - 1
+      @add_preemptors(tasks[longest.priority], unplaced)
     }
   }
 
   Settings { tasks, thresholds }
+}
+
+fn Search.add_preemptors(edit self, started: Task, rivals: [Task]) {
+  claim @preemptors.size == old @preemptors.size
+  claim every rival: Size, id: Size {
+    is_known(@preemptors, rival, id)
+      == (is_known(old @preemptors, rival, id)
+        or (id == started.id and any task in rivals { task.id == rival }))
+  }
+
+  edit preemptors = @preemptors[started.id]
+  for done, task in rivals {
+    invariant every rival: Size {
+      preemptors.has(rival)
+        == (is_known(old @preemptors, rival, started.id)
+          or any added in rivals[..done] { added.id == rival })
+    }
+
+    if preemptors.add(task.id) { @preemptions += 1 }
+  }
 }
 
 // A placed task whose threshold is still rising.
@@ -94,14 +148,38 @@ fn is_longer(a: Blocker, b: Blocker) -> Bool { a.cost > b.cost }
 // Returns the index of a task that meets its deadline below all the others, despite the blocking.
 // They're in order of their deadlines, and the last is the likeliest.
 fn Search.find_lowest(self, unplaced: [Task], blocking: Size) -> Size? {
-  proved require is_sustainable(unplaced)
+  proved require is_sustainable(unplaced), has_no_repeats(unplaced), is_by_deadline(unplaced)
+
+  claim if succeeds and result is some(index) {
+    index < unplaced.size and can_be_lowest(unplaced, index, @preemptors, blocking)
+  }
+
+  claim if succeeds {
+    every other in 0..unplaced.size {
+      if can_be_lowest(unplaced, other, @preemptors, blocking) {
+        result is some(index) and other <= index
+      }
+    }
+  }
 
   // Whichever is lowest has to wait for at least one job of each of the others.
-  least_response = blocking + unplaced.sum(task => task.cost)
+  least_response = blocking + analysis.released_work(unplaced, 1)
 
   var higher = List<Task>()
   for index, task in reverse unplaced {
-    if task.deadline < least_response { break }
+    invariant every later in index..unplaced.size {
+      not can_be_lowest(unplaced, later, @preemptors, blocking)
+    }
+
+    if task.deadline < least_response {
+      prove every earlier in 0..=index {
+        not can_be_lowest(unplaced, earlier, @preemptors, blocking)
+      } by {
+        lowest_waits_for_all(unplaced, earlier, @preemptors, blocking)
+      }
+
+      break
+    }
 
     preemptors = @preemptors[task.id]
     higher.clear()
@@ -121,6 +199,8 @@ fn Search.find_lowest(self, unplaced: [Task], blocking: Size) -> Size? {
 
     proof rivals_are_sustainable(unplaced, index, preemptors)
     rivals = Rivals { blocking, higher, waiting }
+    prove can_be_lowest(unplaced, index, @preemptors, blocking)
+      == responds_within(task, rivals, task.deadline)
     if analysis.response_time(task, rivals, @max_steps) is not none { return index }
   }
 

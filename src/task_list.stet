@@ -15,6 +15,8 @@ pub type StackBytes = Int where 0 <= it <= max_stack_bytes
 pub data Task { id: Size, period: Ticks, deadline: Ticks, cost: Ticks, stack: StackBytes }
 
 pub type TaskList { pub readonly tasks: List<Task>, names: List<Text> }
+  claim every id, task in @tasks { task.id == id }
+  claim @names.size == @tasks.size
 
 pub fn TaskList.name(self, task: Task) -> Str { @names[task.id] }
 
@@ -55,6 +57,8 @@ const byte_order_mark: [u8; 3] = [0xEF, 0xBB, 0xBF]
 pub fn parse(input: [u8]) -> TaskList {
   var tasks = List<Task>(), first_lines = Map<Text, Int>(), number = 0
   for line in (input.strip_prefix(byte_order_mark) else input).split('\n') {
+    invariant first_lines.size == tasks.size
+
     number += 1
     fields = line.cut('#').0.words().list()
     if fields.is_empty() { continue }

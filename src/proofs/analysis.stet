@@ -80,3 +80,24 @@ proof fn slow_job_counts(task: Task, rivals: Rivals, job: Int, finish: Int, resp
 
   claim not responds_within(task, rivals, response)
 }
+
+pub proof fn longer_response_holds(task: Task, rivals: Rivals, response: Int, longer: Int) {
+  require responds_within(task, rivals, response), response <= longer
+
+  claim responds_within(task, rivals, longer)
+}
+
+pub proof fn first_job_waits_for_all(task: Task, rivals: Rivals, response: Int) {
+  require responds_within(task, rivals, response)
+
+  claim rivals.blocking + work(rivals.higher, 1) + task.cost <= response
+
+  prove job_responds_within(task, rivals, 0, response)
+  prove every start: Int, finish: Int {
+    if job_fits(task, rivals, 0, start, finish) {
+      rivals.blocking + work(rivals.higher, 1) + task.cost <= finish
+    }
+  } by {
+    work_grows(rivals.higher, 1, start + 1)
+  }
+}

@@ -63,7 +63,7 @@ pub spec fn is_subset(some_tasks: [Task], tasks: [Task]) -> Bool {
 }
 
 // A subset releases no more work in any stretch of time.
-proof fn subset_works_less(some_tasks: [Task], tasks: [Task], from: Int, to: Int) {
+pub proof fn subset_works_less(some_tasks: [Task], tasks: [Task], from: Int, to: Int) {
   require is_subset(some_tasks, tasks), 0 <= from <= to
 
   claim work(some_tasks, to) - work(some_tasks, from) <= work(tasks, to) - work(tasks, from)

@@ -38,3 +38,52 @@ proof fn rivals_are_sustainable(unplaced: [Task], index: Int, preemptors: BitSet
     }
   }
 }
+
+spec fn is_by_deadline(tasks: [Task]) -> Bool {
+  every j in 0..tasks.size {
+    every i in 0..j { tasks[i].deadline <= tasks[j].deadline }
+  }
+}
+
+// The task with the id `rival` is known to preempt the one with the id `started`.
+spec fn is_known(preemptors: [BitSet], rival: Size, started: Size) -> Bool {
+  started < preemptors.size and preemptors[started].has(rival)
+}
+
+// The rivals that a task has if it goes below all the others.
+spec fn rivals_at_bottom(
+  unplaced: [Task],
+  task: Task,
+  preemptors: BitSet,
+  blocking: Size,
+) -> Rivals {
+  require unplaced.size <= 1 << 48
+
+  waiting = waiters(unplaced, task, preemptors)
+  Rivals { blocking, higher: waiting + interrupters(unplaced, preemptors), waiting: waiting.size }
+}
+
+spec fn can_be_lowest(unplaced: [Task], index: Int, preemptors: [BitSet], blocking: Size) -> Bool {
+  unplaced.size <= 1 << 48
+    and unplaced.get(index) is some(task)
+    and task.id < preemptors.size
+    and responds_within(
+      task,
+      rivals_at_bottom(unplaced, task, preemptors[task.id], blocking),
+      task.deadline,
+    )
+}
+
+proof fn lowest_waits_for_all(unplaced: [Task], index: Int, preemptors: [BitSet], blocking: Size) {
+  require has_no_repeats(unplaced), 0 <= index < unplaced.size
+  require unplaced[index].deadline < blocking + work(unplaced, 1)
+
+  claim not can_be_lowest(unplaced, index, preemptors, blocking)
+
+  if can_be_lowest(unplaced, index, preemptors, blocking) {
+    task = unplaced[index]
+    rivals = rivals_at_bottom(unplaced, task, preemptors[task.id], blocking)
+    analysis.subset_works_less(unplaced, rivals.higher + [task], 0, 1)
+    analysis.first_job_waits_for_all(task, rivals, task.deadline)
+  }
+}

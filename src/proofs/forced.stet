@@ -1,0 +1,241 @@
+// Every preemption that the search finds is one that no solution can do without.
+part of search
+
+spec fn priority_in(settings: Settings, task: Task) -> Int {
+  opaque
+
+  claim 0 <= result <= settings.tasks.size
+  claim if settings.tasks.has(task) { result < settings.tasks.size }
+  claim if result < settings.tasks.size { settings.tasks[result] == task }
+
+  settings.tasks.find(task) else settings.tasks.size
+}
+
+spec fn preempts(settings: Settings, rival: Task, started: Task) -> Bool {
+  settings.thresholds.get(priority_in(settings, started)) is some(threshold)
+    and threshold < priority_in(settings, rival)
+}
+
+spec fn is_forced(all: [Task], rival: Task, started: Task) -> Bool {
+  every other: Settings {
+    if is_solution(other, all) { preempts(other, rival, started) }
+  }
+}
+
+spec fn are_all_forced(preemptors: [BitSet], all: [Task]) -> Bool {
+  every started in all {
+    started.id < preemptors.size and every rival in all {
+      if is_known(preemptors, rival.id, started.id) { is_forced(all, rival, started) }
+    }
+  }
+}
+
+proof fn order_is_ignored(tasks: [Task], reordered: [Task]) {
+  require has_no_repeats(tasks), is_permutation(reordered, tasks)
+
+  claim is_subset(reordered, tasks) and is_subset(tasks, reordered)
+  claim every other: Settings { is_solution(other, reordered) == is_solution(other, tasks) }
+
+  permutation_distinct(reordered, tasks, task => task.id)
+}
+
+// The lowest task's busy period would have to end.
+proof fn overload_has_no_solution(tasks: [Task]) {
+  require load.never_catches_up(tasks)
+
+  claim not has_solution(tasks)
+
+  prove work(tasks, 1) > 1
+  prove every other: Settings { not is_solution(other, tasks) } by {
+    if is_solution(other, tasks) {
+      prove other.tasks.size > 0
+      lowest = other.tasks[0]
+      prove every jobs: Int, end: Int {
+        not analysis.busy_period_ends(lowest, rivals_of(other, 0), jobs, end)
+      } by {
+        if 0 < end <= jobs * lowest.period {
+          prove work(other.tasks, end) == work(tasks, end) and work(tasks, end) > end
+          prove end.ceil_div(lowest.period) <= jobs
+          prove work(other.tasks, end)
+            == end.ceil_div(lowest.period) * lowest.cost + work(other.tasks[1..], end)
+        }
+      }
+
+      prove meets_deadline(other, 0)
+    }
+  }
+}
+
+// The index of the one of these tasks that has the lowest priority.
+spec fn lowest_in(settings: Settings, tasks: [Task]) -> Int {
+  require tasks.size > 0
+
+  claim 0 <= result < tasks.size
+  claim every task in tasks {
+    priority_in(settings, tasks[result]) <= priority_in(settings, task)
+  }
+
+  last = tasks.size - 1
+  if last == 0 { return 0 }
+  index = lowest_in(settings, tasks[..last])
+  if priority_in(settings, tasks[index]) <= priority_in(settings, tasks[last]) {
+    index
+  } else {
+    last
+  }
+}
+
+proof fn bottom_rivals_are_listed(unplaced: [Task], task: Task, preemptors: BitSet) {
+  require has_no_repeats(unplaced)
+
+  claim is_subset(
+    waiters(unplaced, task, preemptors) + interrupters(unplaced, preemptors),
+    unplaced,
+  )
+  claim is_subset(interrupters(unplaced, preemptors), unplaced)
+
+  prove is_subset(waiters(unplaced, task, preemptors), unplaced)
+  prove is_subset(interrupters(unplaced, preemptors), unplaced)
+}
+
+// In a solution, the lowest of the unplaced tasks has all the rivals that the search gives it, and
+// maybe more. `demoted` are other tasks that are above it there.
+proof fn solutions_lowest_fits(
+  all: [Task],
+  other: Settings,
+  unplaced: [Task],
+  index: Int,
+  preemptors: [BitSet],
+  blocking: Size,
+  demoted: [Task],
+) {
+  require has_no_repeats(all), is_solution(other, all), are_all_forced(preemptors, all)
+  require is_subset(unplaced, all), is_subset(demoted, all), 0 <= index < unplaced.size <= 1 << 48
+  require every rival in unplaced {
+    priority_in(other, unplaced[index]) <= priority_in(other, rival)
+  }
+
+  require every rival in demoted {
+    priority_in(other, unplaced[index]) < priority_in(other, rival)
+      and every task in unplaced { task.id != rival.id }
+  }
+
+  require priority_in(other, unplaced[index]) < other.tasks.size
+  require blocking
+    <= rivals_of(other, priority_in(other, unplaced[index])).blocking + work(demoted, 1)
+
+  claim can_be_lowest(unplaced, index, preemptors, blocking)
+
+  order_is_ignored(all, other.tasks)
+  task = unplaced[index]
+  priority = priority_in(other, task)
+  prove all.has(task) and task.id < preemptors.size
+  known = preemptors[task.id]
+  easier = rivals_at_bottom(unplaced, task, known, blocking)
+  harder = rivals_of(other, priority)
+  bottom_rivals_are_listed(unplaced, task, known)
+  prove every rival in unplaced {
+    if known.has(rival.id) { preempts(other, rival, task) }
+  } by {
+    prove is_forced(all, rival, task)
+  }
+
+  prove every rival in interrupters(unplaced, known) {
+    harder.higher[harder.waiting..].has(rival)
+  } by {
+    prove unplaced.has(rival) and preempts(other, rival, task)
+    is_listed_above(other, rival, other.thresholds[priority])
+  }
+
+  prove every rival in easier.higher { harder.higher.has(rival) } by {
+    prove unplaced.has(rival) and rival != task
+    is_listed_above(other, rival, priority)
+  }
+
+  prove every rival in demoted { harder.higher.has(rival) } by {
+    is_listed_above(other, rival, priority)
+  }
+
+  prove easier.higher[easier.waiting..] == interrupters(unplaced, known)
+  prove meets_deadline(other, priority)
+  analysis.fewer_rivals_are_no_worse(easier, harder, demoted)
+  analysis.easier_rivals_keep_response(task, easier, harder, task.deadline)
+}
+
+proof fn is_listed_above(settings: Settings, task: Task, level: Int) {
+  require settings.tasks.has(task), 0 <= level < priority_in(settings, task)
+
+  claim settings.tasks[level + 1..].has(task)
+
+  prove settings.tasks[level + 1..][priority_in(settings, task) - level - 1] == task
+}
+
+spec fn is_stuck(unplaced: [Task], preemptors: [BitSet], blocking: Size) -> Bool {
+  0 < unplaced.size <= 1 << 48
+    and every index in 0..unplaced.size { not can_be_lowest(unplaced, index, preemptors, blocking) }
+}
+
+proof fn parts_are_apart(all: [Task], placed: [Task], unplaced: [Task]) {
+  require has_no_repeats(all), is_permutation(placed + unplaced, all)
+
+  claim is_subset(placed, all) and is_subset(unplaced, all)
+  claim every task in placed {
+    every rival in unplaced { task.id != rival.id }
+  }
+
+  order_is_ignored(all, placed + unplaced)
+  prove every i, task in placed { (placed + unplaced)[i] == task }
+  prove every i, task in unplaced { (placed + unplaced)[placed.size + i] == task }
+}
+
+proof fn stuck_has_no_solution(
+  all: [Task],
+  placed: [Task],
+  unplaced: [Task],
+  preemptors: [BitSet],
+) {
+  require has_no_repeats(all), is_permutation(placed + unplaced, all)
+  require are_all_forced(preemptors, all), is_stuck(unplaced, preemptors, 0)
+
+  claim not has_solution(all)
+
+  parts_are_apart(all, placed, unplaced)
+  prove every other: Settings { not is_solution(other, all) } by {
+    if is_solution(other, all) {
+      order_is_ignored(all, other.tasks)
+      solutions_lowest_fits(all, other, unplaced, lowest_in(other, unplaced), preemptors, 0, [])
+    }
+  }
+}
+
+proof fn all_preempt_blocker(
+  all: [Task],
+  placed: [Task],
+  unplaced: [Task],
+  preemptors: [BitSet],
+  priority: Int,
+) {
+  require has_no_repeats(all), is_permutation(placed + unplaced, all), 0 <= priority < placed.size
+  require are_all_forced(preemptors, all), is_stuck(unplaced, preemptors, placed[priority].cost)
+
+  claim every rival in unplaced { is_forced(all, rival, placed[priority]) }
+
+  parts_are_apart(all, placed, unplaced)
+  blocker = placed[priority]
+  prove every other: Settings {
+    if is_solution(other, all) {
+      every rival in unplaced { preempts(other, rival, blocker) }
+    }
+  } by {
+    order_is_ignored(all, other.tasks)
+    index = lowest_in(other, unplaced)
+    prove other.tasks.has(blocker) and other.tasks.has(unplaced[index])
+    if priority_in(other, unplaced[index]) < priority_in(other, blocker) {
+      // It would have to wait for the blocker.
+      solutions_lowest_fits(all, other, unplaced, index, preemptors, blocker.cost, [blocker])
+    } else if not preempts(other, unplaced[index], blocker) {
+      // It would be blocked.
+      solutions_lowest_fits(all, other, unplaced, index, preemptors, blocker.cost, [])
+    }
+  }
+}
