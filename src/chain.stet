@@ -87,6 +87,15 @@ pub proof fn fits_in_most_bytes(settings: Settings, priorities: [Size], lowest: 
   }
 }
 
+pub proof fn higher_chains_weigh_less(settings: Settings, low: Int, high: Int) {
+  require 0 <= low <= high
+
+  claim most_bytes(settings, high) <= most_bytes(settings, low)
+  decreases high - low
+
+  if low < high { higher_chains_weigh_less(settings, low + 1, high) }
+}
+
 pub proof fn raising_thresholds_never_adds_stack(before: Settings, after: Settings) {
   require after.tasks == before.tasks
   require every p in 0..before.tasks.size { after.thresholds[p] >= before.thresholds[p] }

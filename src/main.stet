@@ -58,6 +58,14 @@ fn read_input(file: cli.FileOrDash?) -> List<u8> {
 
 fn find_plan(list: TaskList, max_steps: Size) -> Plan {
   claim if succeeds { is_permutation(result.settings.tasks, list.tasks) }
+  claim if succeeds {
+    search.no_solution_needs_less(list.tasks, result.heaviest.bytes)
+  }
+
+  claim if succeeds {
+    search.has_no_needless_preemption(result.settings, list.tasks)
+  }
+
   claim if fails Impossible(_) { not search.has_solution(list.tasks) }
 
   settings = search.fewest_preemptions(list.tasks, max_steps)

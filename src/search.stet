@@ -22,6 +22,7 @@ part proofs/search, proofs/forced
 
 import bitset { BitSet }
 import ./analysis { Rivals, has_no_repeats, is_subset, is_sustainable, responds_within, work }
+import ./chain { most_bytes }
 import ./load
 import ./plan { meets_deadline, meets_deadlines, rivals_of }
 import ./settings { Settings }
@@ -47,6 +48,42 @@ pub spec fn has_solution(tasks: [Task]) -> Bool {
   any settings: Settings { is_solution(settings, tasks) }
 }
 
+spec fn priority_in(settings: Settings, task: Task) -> Int {
+  opaque
+
+  claim 0 <= result <= settings.tasks.size
+  claim if settings.tasks.has(task) { result < settings.tasks.size }
+  claim if result < settings.tasks.size { settings.tasks[result] == task }
+
+  settings.tasks.find(task) else settings.tasks.size
+}
+
+spec fn preempts(settings: Settings, rival: Task, started: Task) -> Bool {
+  settings.thresholds.get(priority_in(settings, started)) is some(threshold)
+    and threshold < priority_in(settings, rival)
+}
+
+// Wherever one task can preempt another under `settings`, it can under `other` too.
+spec fn has_preemptions_of(other: Settings, settings: Settings) -> Bool {
+  every low, started in settings.tasks {
+    every high in settings.thresholds[low] + 1..settings.tasks.size {
+      preempts(other, settings.tasks[high], started)
+    }
+  }
+}
+
+pub spec fn has_no_needless_preemption(settings: Settings, tasks: [Task]) -> Bool {
+  every other: Settings {
+    if is_solution(other, tasks) { has_preemptions_of(other, settings) }
+  }
+}
+
+pub spec fn no_solution_needs_less(tasks: [Task], bytes: Int) -> Bool {
+  every other: Settings {
+    if is_solution(other, tasks) { bytes <= most_bytes(other, 0) }
+  }
+}
+
 // Returns the settings that meet every deadline with the fewest preemptions.
 pub fn fewest_preemptions(tasks: [Task], max_steps: Size) -> Settings {
   require every task in tasks { task.id < tasks.size }
@@ -54,6 +91,11 @@ pub fn fewest_preemptions(tasks: [Task], max_steps: Size) -> Settings {
 
   // The tasks are only called impossible if no setting would do.
   claim if fails Impossible(_) { not has_solution(tasks) }
+
+  // No setting that meets the deadlines avoids any of these preemptions, or needs less stack.
+  claim if succeeds { has_no_needless_preemption(result, tasks) }
+  claim if succeeds { no_solution_needs_less(tasks, most_bytes(result, 0)) }
+
   claim if succeeds { is_permutation(result.tasks, tasks) }
   claim if succeeds { is_sustainable(result.tasks) }
 
@@ -73,6 +115,7 @@ pub fn fewest_preemptions(tasks: [Task], max_steps: Size) -> Settings {
     known = search.preemptions
     settings = search.round(by_deadline)
     proof analysis.reordering_is_sustainable(by_deadline, settings.tasks)
+    proof known_preemptions_are_needed(tasks, by_deadline, settings, search.preemptors)
     if search.preemptions == known { return settings }
   }
 }
@@ -87,6 +130,7 @@ fn Search.round(edit self, by_deadline: [Task]) -> Settings {
   claim are_all_forced(@preemptors, by_deadline)
   claim if fails Impossible(_) { not has_solution(by_deadline) }
   claim if succeeds { is_permutation(result.tasks, by_deadline) }
+  claim if succeeds { are_all_known(@preemptors, result.tasks, result.thresholds) }
 
   var unplaced = copy by_deadline, tasks = List<Task>(), thresholds = List<Size>()
   var blockers = Heap<Blocker>()
@@ -98,6 +142,11 @@ fn Search.round(edit self, by_deadline: [Task]) -> Settings {
       blocker.priority < tasks.size and blocker.cost == tasks[blocker.priority].cost
     }
 
+    invariant is_partial(tasks, thresholds, by_deadline.size)
+    invariant are_all_known(@preemptors, tasks, thresholds)
+    invariant stopped_are_preempted(@preemptors, tasks, thresholds, unplaced)
+
+    prove tasks.size + unplaced.size == by_deadline.size
     proof parts_are_apart(by_deadline, tasks, unplaced)
     proof rest_is_sustainable(by_deadline, tasks, unplaced)
     if @find_lowest(unplaced, blockers.peek()?.cost else 0) is some(index) {

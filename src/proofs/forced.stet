@@ -1,21 +1,6 @@
 // Every preemption that the search finds is one that no solution can do without.
 part of search
 
-spec fn priority_in(settings: Settings, task: Task) -> Int {
-  opaque
-
-  claim 0 <= result <= settings.tasks.size
-  claim if settings.tasks.has(task) { result < settings.tasks.size }
-  claim if result < settings.tasks.size { settings.tasks[result] == task }
-
-  settings.tasks.find(task) else settings.tasks.size
-}
-
-spec fn preempts(settings: Settings, rival: Task, started: Task) -> Bool {
-  settings.thresholds.get(priority_in(settings, started)) is some(threshold)
-    and threshold < priority_in(settings, rival)
-}
-
 spec fn is_forced(all: [Task], rival: Task, started: Task) -> Bool {
   every other: Settings {
     if is_solution(other, all) { preempts(other, rival, started) }
@@ -237,5 +222,57 @@ proof fn all_preempt_blocker(
       // It would be blocked.
       solutions_lowest_fits(all, other, unplaced, index, preemptors, blocker.cost, [])
     }
+  }
+}
+
+proof fn known_preemptions_are_needed(
+  tasks: [Task],
+  all: [Task],
+  found: Settings,
+  preemptors: [BitSet],
+) {
+  require has_no_repeats(tasks), is_permutation(all, tasks), is_permutation(found.tasks, all)
+  require are_all_forced(preemptors, all), are_all_known(preemptors, found.tasks, found.thresholds)
+
+  claim has_no_needless_preemption(found, tasks)
+  claim no_solution_needs_less(tasks, most_bytes(found, 0))
+
+  order_is_ignored(tasks, all)
+  order_is_ignored(all, found.tasks)
+  prove every other: Settings {
+    if is_solution(other, all) {
+      has_preemptions_of(other, found) and most_bytes(found, 0) <= most_bytes(other, 0)
+    }
+  } by {
+    order_is_ignored(all, other.tasks)
+    prove has_preemptions_of(other, found)
+    more_preemptions_need_more_stack(found, other, 0, 0)
+  }
+}
+
+// Any chain of `found` that starts at `lowest` or above is a chain of `other` too.
+proof fn more_preemptions_need_more_stack(
+  found: Settings,
+  other: Settings,
+  lowest: Int,
+  other_lowest: Int,
+) {
+  require is_subset(found.tasks, other.tasks), has_preemptions_of(other, found)
+  require 0 <= lowest <= found.tasks.size, 0 <= other_lowest
+  require every p in lowest..found.tasks.size { other_lowest <= priority_in(other, found.tasks[p]) }
+
+  claim most_bytes(found, lowest) <= most_bytes(other, other_lowest)
+  decreases found.tasks.size - lowest
+
+  if lowest < found.tasks.size {
+    there = priority_in(other, found.tasks[lowest])
+    more_preemptions_need_more_stack(found, other, lowest + 1, other_lowest)
+    more_preemptions_need_more_stack(
+      found,
+      other,
+      found.thresholds[lowest] + 1,
+      other.thresholds[there] + 1,
+    )
+    chain.higher_chains_weigh_less(other, other_lowest, there)
   }
 }

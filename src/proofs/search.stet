@@ -87,3 +87,33 @@ proof fn lowest_waits_for_all(unplaced: [Task], index: Int, preemptors: [BitSet]
     analysis.first_job_waits_for_all(task, rivals, task.deadline)
   }
 }
+
+// The lowest part of the settings for `count` tasks. A threshold that's still rising is at the top.
+spec fn is_partial(placed: [Task], thresholds: [Size], count: Int) -> Bool {
+  thresholds.size == placed.size and every priority, threshold in thresholds {
+    priority <= threshold and (threshold < placed.size or threshold == count - 1)
+  }
+}
+
+// Each preemption that the thresholds allow among these tasks is a known one.
+spec fn are_all_known(preemptors: [BitSet], placed: [Task], thresholds: [Size]) -> Bool {
+  thresholds.size == placed.size and every low, started in placed {
+    every high in thresholds[low] + 1..placed.size {
+      is_known(preemptors, placed[high].id, started.id)
+    }
+  }
+}
+
+// A task whose threshold has stopped is known to be preempted by all that are left.
+spec fn stopped_are_preempted(
+  preemptors: [BitSet],
+  placed: [Task],
+  thresholds: [Size],
+  unplaced: [Task],
+) -> Bool {
+  thresholds.size == placed.size and every low, started in placed {
+    if thresholds[low] < placed.size {
+      every rival in unplaced { is_known(preemptors, rival.id, started.id) }
+    }
+  }
+}
