@@ -57,6 +57,11 @@ fn read_input(file: cli.FileOrDash?) -> List<u8> {
 }
 
 fn find_plan(list: TaskList, max_steps: Size) -> Plan {
+  // No sum of times overflows, and the check never refuses what the search chose. The two functions
+  // that are left out add up stack sizes and count pairs, which fit for up to 2^31 tasks.
+  claim never panics except [chain.heaviest, search.Search.add_preemptors]
+
+  // Rules 5, 7 and 6 of NOTES.md.
   claim if succeeds { is_permutation(result.settings.tasks, list.tasks) }
   claim if succeeds {
     search.no_solution_needs_less(list.tasks, result.heaviest.bytes)

@@ -18,7 +18,7 @@
 //
 // So any chain of the result is also a chain of every other working setting, and the result needs
 // the least stack, whatever the sizes are. That's why nothing here looks at them.
-part proofs/search, proofs/forced
+part proofs/search, proofs/forced, proofs/fitting
 
 import bitset { BitSet }
 import ./analysis { Rivals, has_no_repeats, is_subset, is_sustainable, responds_within, work }
@@ -96,7 +96,10 @@ pub fn fewest_preemptions(tasks: [Task], max_steps: Size) -> Settings {
   claim if succeeds { has_no_needless_preemption(result, tasks) }
   claim if succeeds { no_solution_needs_less(tasks, most_bytes(result, 0)) }
 
-  claim if succeeds { is_permutation(result.tasks, tasks) }
+  claim if succeeds {
+    is_permutation(result.tasks, tasks) and meets_deadlines(result)
+  }
+
   claim if succeeds { is_sustainable(result.tasks) }
 
   if load.is_overloaded(tasks) {
@@ -131,6 +134,7 @@ fn Search.round(edit self, by_deadline: [Task]) -> Settings {
   claim if fails Impossible(_) { not has_solution(by_deadline) }
   claim if succeeds { is_permutation(result.tasks, by_deadline) }
   claim if succeeds { are_all_known(@preemptors, result.tasks, result.thresholds) }
+  claim if succeeds and @preemptions == old @preemptions { meets_deadlines(result) }
 
   var unplaced = copy by_deadline, tasks = List<Task>(), thresholds = List<Size>()
   var blockers = Heap<Blocker>()
@@ -138,39 +142,64 @@ fn Search.round(edit self, by_deadline: [Task]) -> Settings {
     invariant is_permutation(tasks + unplaced, by_deadline) and is_by_deadline(unplaced)
     invariant @preemptors.size == old @preemptors.size
     invariant are_all_forced(@preemptors, by_deadline)
-    invariant every blocker in blockers.items() {
-      blocker.priority < tasks.size and blocker.cost == tasks[blocker.priority].cost
-    }
-
+    invariant are_the_rising(blockers.items(), tasks, thresholds, by_deadline.size)
+    invariant is_heap(blockers.items(), is_longer)
     invariant is_partial(tasks, thresholds, by_deadline.size)
     invariant are_all_known(@preemptors, tasks, thresholds)
     invariant stopped_are_preempted(@preemptors, tasks, thresholds, unplaced)
+    invariant knows_all_of(@preemptors, old @preemptors) and @preemptions >= old @preemptions
+    invariant @preemptions > old @preemptions or knows_all_of(old @preemptors, @preemptors)
+    invariant placed_will_fit(by_deadline, old @preemptors, tasks, thresholds)
 
     prove tasks.size + unplaced.size == by_deadline.size
     proof parts_are_apart(by_deadline, tasks, unplaced)
     proof rest_is_sustainable(by_deadline, tasks, unplaced)
-    if @find_lowest(unplaced, blockers.peek()?.cost else 0) is some(index) {
+    proof heap_root_is_minimum(blockers.items(), is_longer)
+
+    blocking = blockers.peek()?.cost else 0
+    if @find_lowest(unplaced, blocking) is some(index) {
+      proof next_will_fit(
+        by_deadline,
+        old @preemptors,
+        tasks,
+        thresholds,
+        unplaced,
+        index,
+        @preemptors,
+        blocking,
+      )
       task = unplaced.remove(index)
       blockers.push(Blocker { priority: tasks.size, cost: task.cost }, is_longer)
       tasks.push(task)
       thresholds.push(by_deadline.size - 1)
     } else {
+      spec before_pop = blockers.items()
       longest = blockers.pop(is_longer) else {
         proof stuck_has_no_solution(by_deadline, tasks, unplaced, @preemptors)
         fail Impossible.none_can_be_lowest(unplaced)
       }
 
       proof all_preempt_blocker(by_deadline, tasks, unplaced, @preemptors, longest.priority)
+      proof others_keep_rising(before_pop, blockers.items(), tasks, thresholds, by_deadline.size)
+      spec rising = thresholds
       thresholds[longest.priority] = tasks.size - 1
+      proof stopped_will_fit(by_deadline, old @preemptors, tasks, rising, thresholds)
       @add_preemptors(tasks[longest.priority], unplaced)
     }
   }
 
-  Settings { tasks, thresholds }
+  settings = Settings { tasks, thresholds }
+  prove if @preemptions == old @preemptions {
+    may_end_with(settings, by_deadline, old @preemptors, settings.tasks, settings.thresholds)
+  }
+
+  settings
 }
 
 fn Search.add_preemptors(edit self, started: Task, rivals: [Task]) {
   claim @preemptors.size == old @preemptors.size
+  claim @preemptions >= old @preemptions
+  claim @preemptions > old @preemptions or knows_all_of(old @preemptors, @preemptors)
   claim every rival: Size, id: Size {
     is_known(@preemptors, rival, id)
       == (is_known(old @preemptors, rival, id)
@@ -179,6 +208,9 @@ fn Search.add_preemptors(edit self, started: Task, rivals: [Task]) {
 
   edit preemptors = @preemptors[started.id]
   for done, task in rivals {
+    invariant @preemptions >= old @preemptions
+    invariant @preemptions > old @preemptions
+      or every added in rivals[..done] { is_known(old @preemptors, added.id, started.id) }
     invariant every rival: Size {
       preemptors.has(rival)
         == (is_known(old @preemptors, rival, started.id)
@@ -198,6 +230,7 @@ fn is_longer(a: Blocker, b: Blocker) -> Bool { a.cost > b.cost }
 // They're in order of their deadlines, and the last is the likeliest.
 fn Search.find_lowest(self, unplaced: [Task], blocking: Size) -> Size? {
   proved require is_sustainable(unplaced), has_no_repeats(unplaced), is_by_deadline(unplaced)
+  proved require every task in unplaced { task.id < @preemptors.size }
 
   claim if succeeds and result is some(index) {
     index < unplaced.size and can_be_lowest(unplaced, index, @preemptors, blocking)

@@ -117,3 +117,55 @@ spec fn stopped_are_preempted(
     }
   }
 }
+
+// The blockers are the placed tasks whose thresholds are still rising, once each.
+spec fn are_the_rising(
+  blockers: [Blocker],
+  placed: [Task],
+  thresholds: [Size],
+  count: Int,
+) -> Bool {
+  (every blocker in blockers {
+    placed.get(blocker.priority) is some(task)
+      and blocker.cost == task.cost
+      and thresholds.get(blocker.priority) is some(threshold)
+      and threshold == count - 1
+      and blockers.count_of(blocker) == 1
+  })
+    and every low, threshold in thresholds {
+      if threshold >= placed.size {
+        any blocker in blockers { blocker.priority == low }
+      }
+    }
+}
+
+proof fn others_keep_rising(
+  blockers: [Blocker],
+  rest: [Blocker],
+  placed: [Task],
+  thresholds: [Size],
+  count: Size,
+) {
+  require are_the_rising(blockers, placed, thresholds, count), thresholds.size == placed.size
+  require blockers.size > 0,
+    0 < placed.size <= count,
+    is_permutation(rest + [blockers[0]], blockers)
+
+  claim are_the_rising(
+    rest,
+    placed,
+    thresholds.with_item_at(blockers[0].priority, Size(placed.size - 1)),
+    count,
+  )
+
+  prove every blocker in rest {
+    blockers.has(blocker)
+      and blocker.priority != blockers[0].priority
+      and rest.count_of(blocker) == 1
+  } by {
+    permutation_count_of(rest + [blockers[0]], blockers, blocker)
+    prove rest.count_of(blocker) >= 1 and blockers.has(blocker)
+    prove blockers.count_of(blocker) == 1
+    prove blocker != blockers[0]
+  }
+}
