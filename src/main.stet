@@ -73,6 +73,10 @@ fn find_plan(list: TaskList, max_steps: Size) -> Plan {
 
   claim if fails Impossible(_) { not search.has_solution(list.tasks) }
 
+  claim if succeeds {
+    search.breaks_ties(list.tasks, result.settings.tasks, result.settings.thresholds)
+  }
+
   settings = search.fewest_preemptions(list.tasks, max_steps)
   plan.check(settings, max_steps) else panic("the search chose settings that miss a deadline")
 }

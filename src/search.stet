@@ -18,7 +18,7 @@
 //
 // So any chain of the result is also a chain of every other working setting, and the result needs
 // the least stack, whatever the sizes are. That's why nothing here looks at them.
-part proofs/search, proofs/forced, proofs/fitting
+part proofs/search, proofs/forced, proofs/fitting, proofs/ties
 
 import bitset { BitSet }
 import ./analysis { Rivals, has_no_repeats, is_subset, is_sustainable, responds_within, work }
@@ -84,6 +84,32 @@ pub spec fn no_solution_needs_less(tasks: [Task], bytes: Int) -> Bool {
   }
 }
 
+spec fn goes_lower(task: Task, other: Task) -> Bool {
+  task.deadline > other.deadline or (task.deadline == other.deadline and task.id > other.id)
+}
+
+// Below this priority, `other` has the same tasks, and none of their thresholds stops sooner.
+spec fn agrees_below(other: Settings, order: [Task], thresholds: [Size], priority: Size) -> Bool {
+  priority < other.tasks.size
+    and priority <= min(order.size, thresholds.size)
+    and every low in 0..priority {
+      other.tasks[low] == order[low] and other.thresholds[low] >= min(thresholds[low], priority)
+    }
+}
+
+// No solution that agrees below a priority gives it to a task that should go lower.
+pub spec fn breaks_ties(tasks: [Task], order: [Task], thresholds: [Size]) -> Bool {
+  opaque
+
+  every other: Settings, priority: Size {
+    if is_solution(other, tasks)
+        and priority < order.size
+        and agrees_below(other, order, thresholds, priority) {
+      not goes_lower(other.tasks[priority], order[priority])
+    }
+  }
+}
+
 // Returns the settings that meet every deadline with the fewest preemptions.
 pub fn fewest_preemptions(tasks: [Task], max_steps: Size) -> Settings {
   require every task in tasks { task.id < tasks.size }
@@ -100,6 +126,7 @@ pub fn fewest_preemptions(tasks: [Task], max_steps: Size) -> Settings {
     is_permutation(result.tasks, tasks) and meets_deadlines(result)
   }
 
+  claim if succeeds { breaks_ties(tasks, result.tasks, result.thresholds) }
   claim if succeeds { is_sustainable(result.tasks) }
 
   if load.is_overloaded(tasks) {
@@ -107,7 +134,7 @@ pub fn fewest_preemptions(tasks: [Task], max_steps: Size) -> Settings {
     fail Impossible.overloaded
   }
 
-  by_deadline = tasks.sorted_by(task => task.deadline)
+  by_deadline = tasks.sorted_by(task => (task.deadline, task.id))
   proof analysis.reordering_is_sustainable(tasks, by_deadline)
   proof order_is_ignored(tasks, by_deadline)
   var search = Search { preemptors: List.filled(tasks.size, BitSet.new()), max_steps }
@@ -134,6 +161,7 @@ fn Search.round(edit self, by_deadline: [Task]) -> Settings {
   claim if fails Impossible(_) { not has_solution(by_deadline) }
   claim if succeeds { is_permutation(result.tasks, by_deadline) }
   claim if succeeds { are_all_known(@preemptors, result.tasks, result.thresholds) }
+  claim if succeeds { breaks_ties(by_deadline, result.tasks, result.thresholds) }
   claim if succeeds and @preemptions == old @preemptions { meets_deadlines(result) }
 
   var unplaced = copy by_deadline, tasks = List<Task>(), thresholds = List<Size>()
@@ -149,6 +177,7 @@ fn Search.round(edit self, by_deadline: [Task]) -> Settings {
     invariant stopped_are_preempted(@preemptors, tasks, thresholds, unplaced)
     invariant knows_all_of(@preemptors, old @preemptors) and @preemptions >= old @preemptions
     invariant @preemptions > old @preemptions or knows_all_of(old @preemptors, @preemptors)
+    invariant breaks_ties(by_deadline, tasks, thresholds)
     invariant placed_will_fit(by_deadline, old @preemptors, tasks, thresholds)
 
     prove tasks.size + unplaced.size == by_deadline.size
@@ -158,6 +187,7 @@ fn Search.round(edit self, by_deadline: [Task]) -> Settings {
 
     blocking = blockers.peek()?.cost else 0
     if @find_lowest(unplaced, blocking) is some(index) {
+      proof next_breaks_ties(by_deadline, tasks, thresholds, unplaced, index, @preemptors, blocking)
       proof next_will_fit(
         by_deadline,
         old @preemptors,
@@ -181,6 +211,7 @@ fn Search.round(edit self, by_deadline: [Task]) -> Settings {
 
       proof all_preempt_blocker(by_deadline, tasks, unplaced, @preemptors, longest.priority)
       proof others_keep_rising(before_pop, blockers.items(), tasks, thresholds, by_deadline.size)
+      proof stopped_breaks_ties(by_deadline, tasks, thresholds, longest.priority)
       spec rising = thresholds
       thresholds[longest.priority] = tasks.size - 1
       proof stopped_will_fit(by_deadline, old @preemptors, tasks, rising, thresholds)

@@ -12,6 +12,11 @@ test "with time to spare nothing is preempted, and of equals the first listed is
   expect settings.tasks.map(task => task.id) == [2, 1, 0] and settings.thresholds == [2, 2, 2]
 }
 
+test "the lower priority goes to the longer deadline, and only then to the later line" {
+  tasks = tasks_of([(30, 20, 1, 5), (10, 30, 2, 1), (40, 20, 3, 9), (20, 10, 1, 7), (50, 30, 1, 3)])
+  expect fewest_preemptions(tasks, 99).tasks.map(task => task.id) == [4, 1, 2, 0, 3]
+}
+
 test "the order of the deadlines isn't always the best" {
   // In that order, three pairs of these would need a preemption.
   tasks = tasks_of([(4, 5, 1, 0), (14, 14, 1, 0), (7, 7, 1, 0), (5, 4, 2, 0)])
@@ -64,6 +69,10 @@ fn preemptions(settings: Settings) -> Set<(Int, Int)> {
   pairs
 }
 
+fn tie_order(settings: Settings) -> List<(Int, Int)> {
+  settings.tasks.map(task => (Int(task.deadline), Int(task.id)))
+}
+
 // Returns how many preemptions are needed, or none if the tasks are impossible.
 fn expect_best(tasks: [Task]) -> Int? {
   found = fewest_preemptions(tasks, plenty_of_steps) catch e {
@@ -77,6 +86,7 @@ fn expect_best(tasks: [Task]) -> Int? {
   for other in working {
     expect preemptions(other).has_all(preemptions(found))
     expect chain.heaviest(found).bytes <= chain.heaviest(other).bytes
+    if preemptions(other) == preemptions(found) { expect tie_order(other) <= tie_order(found) }
   }
 
   preemptions(found).size

@@ -41,7 +41,7 @@ proof fn rivals_are_sustainable(unplaced: [Task], index: Int, preemptors: BitSet
 
 spec fn is_by_deadline(tasks: [Task]) -> Bool {
   every j in 0..tasks.size {
-    every i in 0..j { tasks[i].deadline <= tasks[j].deadline }
+    every i in 0..j { not goes_lower(tasks[i], tasks[j]) }
   }
 }
 

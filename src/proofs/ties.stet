@@ -1,0 +1,81 @@
+// Of the tasks that could take a priority, the search gives it to the one that goes lowest.
+part of search
+
+proof fn next_breaks_ties(
+  all: [Task],
+  placed: [Task],
+  thresholds: [Size],
+  unplaced: [Task],
+  index: Int,
+  preemptors: [BitSet],
+  blocking: Size,
+) {
+  require has_no_repeats(all), is_permutation(placed + unplaced, all), 0 < all.size <= 1 << 48
+  require are_all_forced(preemptors, all), is_by_deadline(unplaced), 0 <= index < unplaced.size
+  require thresholds.size == placed.size, breaks_ties(all, placed, thresholds)
+  require blocking == 0
+    or any low, task in placed { task.cost == blocking and thresholds[low] >= placed.size }
+  require every later in index + 1..unplaced.size {
+    not can_be_lowest(unplaced, later, preemptors, blocking)
+  }
+
+  claim breaks_ties(all, placed + [unplaced[index]], thresholds + [Size(all.size - 1)])
+
+  longer = placed + [unplaced[index]]
+  prove every other: Settings, priority: Size {
+    if is_solution(other, all)
+        and priority < longer.size
+        and agrees_below(other, longer, thresholds + [Size(all.size - 1)], priority) {
+      not goes_lower(other.tasks[priority], longer[priority])
+    }
+  } by {
+    prove agrees_below(other, placed, thresholds, priority)
+    if priority == placed.size {
+      prove blocking <= rivals_of(other, priority).blocking
+      next_of_solution_fits(all, other, placed, unplaced, preemptors, blocking)
+    }
+  }
+}
+
+// If a solution has these tasks at the bottom, the search would accept the one that it has next.
+proof fn next_of_solution_fits(
+  all: [Task],
+  other: Settings,
+  placed: [Task],
+  unplaced: [Task],
+  preemptors: [BitSet],
+  blocking: Size,
+) {
+  require has_no_repeats(all), is_permutation(placed + unplaced, all), 0 < unplaced.size <= 1 << 48
+  require are_all_forced(preemptors, all), is_solution(other, all), placed.size < other.tasks.size
+  require every low, task in placed { other.tasks[low] == task }
+  require blocking <= rivals_of(other, placed.size).blocking
+
+  claim unplaced[lowest_in(other, unplaced)] == other.tasks[placed.size]
+  claim can_be_lowest(unplaced, lowest_in(other, unplaced), preemptors, blocking)
+
+  parts_are_apart(all, placed, unplaced)
+  order_is_ignored(all, placed + unplaced)
+  order_is_ignored(all, other.tasks)
+  index = lowest_in(other, unplaced)
+  prove (placed + unplaced).has(other.tasks[placed.size])
+  prove unplaced.has(other.tasks[placed.size])
+  prove priority_in(other, other.tasks[placed.size]) == placed.size
+  prove priority_in(other, unplaced[index]) == placed.size
+  solutions_lowest_fits(all, other, unplaced, index, preemptors, blocking, [])
+}
+
+proof fn stopped_breaks_ties(all: [Task], placed: [Task], thresholds: [Size], low: Int) {
+  require breaks_ties(all, placed, thresholds),
+    thresholds.size == placed.size,
+    0 <= low < placed.size
+
+  claim breaks_ties(all, placed, thresholds.with_item_at(low, Size(placed.size - 1)))
+
+  stopped = thresholds.with_item_at(low, Size(placed.size - 1))
+  prove every other: Settings, priority: Size {
+    if priority < placed.size and agrees_below(other, placed, stopped, priority) {
+      agrees_below(other, placed, thresholds, priority)
+    }
+  }
+}
