@@ -1,5 +1,6 @@
 import ./chain
 import ./helpers { all_thresholds, classic_tasks, plenty_of_steps, random_tasks, tasks_of }
+import ./model
 import ./plan
 
 test "Wang and Saksena's example" {
@@ -44,13 +45,17 @@ fn all_orders(tasks: [Task]) -> List<List<Task>> {
   })
 }
 
-// Tries every order of priorities with every choice of thresholds.
+// Tries every order of priorities with every choice of thresholds. The model is the judge, and the
+// analysis has to agree with it.
 fn all_working_settings(tasks: [Task]) -> List<Settings> {
+  is_overloaded = load.is_overloaded(tasks)
   var working = List<Settings>()
   for order in all_orders(tasks) {
     for thresholds in all_thresholds(tasks.size) {
       settings = Settings { tasks: order, thresholds }
-      if plan.check(settings, plenty_of_steps) is not none { working.push(settings) }
+      works = model.is_on_time(settings)
+      expect works == (not is_overloaded and plan.check(settings, plenty_of_steps) is not none)
+      if works { working.push(settings) }
     }
   }
 
@@ -77,7 +82,7 @@ fn tie_order(settings: Settings) -> List<(Int, Int)> {
 fn expect_best(tasks: [Task]) -> Int? {
   found = fewest_preemptions(tasks, plenty_of_steps) catch e {
     expect e is Impossible(_)
-    if not load.is_overloaded(tasks) { expect all_working_settings(tasks).is_empty() }
+    expect all_working_settings(tasks).is_empty()
     return none
   }
 
