@@ -1,6 +1,8 @@
 // A judge of settings for the tests. It plays a task's worst case one tick at a time, and calls
 // nothing in the program.
+import random
 import ./settings { Settings }
+import ./task_list { Task, max_ticks }
 
 pub data Run { slowest: Int, jobs: Int }
 
@@ -56,4 +58,25 @@ pub fn is_on_time(settings: Settings) -> Bool {
   }
 
   true
+}
+
+// Draws any priorities and thresholds, and then deadlines that they only just meet. So the tasks
+// have a solution, though few settings are one. Their ids are in no order.
+pub fn planted(seed: Int, count: Size) -> Settings {
+  var rng = random.new(seed), ids = List.filled_by(count, id => id)
+  rng.shuffle(edit ids)
+  tasks = ids.map(id => {
+    period = rng.between(2 * count, [4, 12, 40][rng.below(3)] * count)
+    cost = rng.between(1, (period - 1) / count)  // This keeps the load under 100%.
+    Task { id, period, deadline: max_ticks, cost, stack: 8 * rng.below(20) }
+  })
+
+  thresholds = List.filled_by(count, priority => Size(rng.between(priority, count - 1)))
+  var settings = Settings { tasks, thresholds }
+  for priority in 0..count {
+    run = worst_case(settings, priority) else panic("its deadline is far off")
+    settings.tasks[priority].deadline = run.slowest + [0, 0, 1, count][rng.below(4)]
+  }
+
+  settings
 }

@@ -115,11 +115,25 @@ test "what it finds for more tasks passes the analysis, and no threshold could b
   seed: u32,
 ) {
   found = fewest_preemptions(random_tasks(seed, 12), plenty_of_steps) catch Impossible(_) { return }
-  expect plan.check(found, plenty_of_steps) is not none
+  expect plan.check(found, plenty_of_steps) is not none and model.is_on_time(found)
   for priority, threshold in found.thresholds {
     if threshold == 11 { continue }
     var raised = found.thresholds
     raised[priority] += 1
     expect plan.check(Settings { ..found, thresholds: raised }, plenty_of_steps) is none
+    expect not model.is_on_time(Settings { ..found, thresholds: raised })
   }
+}
+
+type MeterSize = Int where 12 <= it <= 40
+
+test "for a meter's worth of tasks, it does at least as well as a setting that's known to work" (
+  seed: u32,
+  count: MeterSize,
+) {
+  known = model.planted(seed, count)
+  found = fewest_preemptions(known.tasks, plenty_of_steps)
+  expect model.is_on_time(found)
+  expect preemptions(known).has_all(preemptions(found))
+  expect chain.heaviest(found).bytes <= chain.heaviest(known).bytes
 }
