@@ -11,6 +11,11 @@ pub fn tasks_of(rows: [(Int, Int, Int, Int)]) -> List<Task> {
   })
 }
 
+// Returns the tasks as the command reads them, with the names t0, t1 and so on.
+pub fn listing(tasks: [Task]) -> Text {
+  tasks.map(task => "t{task.id} {task.period} {task.deadline} {task.cost} {task.stack}").join("\n")
+}
+
 // Wang and Saksena's example, lowest priority first. It meets its deadlines with the thresholds
 // 1, 2 and 2, but neither with full preemption nor with none.
 pub fn classic_tasks() -> List<Task> {

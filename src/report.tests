@@ -1,5 +1,7 @@
-import ./helpers { plenty_of_steps, random_tasks }
+import ./helpers { classic_tasks, listing, plenty_of_steps, random_tasks }
+import ./model
 import ./search { Impossible }
+import ./settings { Settings }
 
 // The words of each line in the block of the report that has this heading, after the heading.
 fn rows_under(report: Str, heading: Str) -> List<List<Str>> {
@@ -13,8 +15,7 @@ test "the printed chain can nest under the printed settings, and adds up to the 
   seed: u32,
 ) {
   tasks = random_tasks(seed, 6)
-  lines = tasks.map(task => "t{task.id} {task.period} {task.deadline} {task.cost} {task.stack}")
-  list = task_list.parse(lines.join("\n"))
+  list = task_list.parse(listing(tasks))
   settings = search.fewest_preemptions(tasks, plenty_of_steps) catch Impossible(_) { return }
   checked = try plan.check(settings, plenty_of_steps)
   effort = simulation.Effort { random_runs: 1, seed, max_jobs: 1000 }
@@ -36,4 +37,60 @@ test "the printed chain can nest under the printed settings, and adds up to the 
 
   expect report.contains("Stack requirement: {total} bytes\n")
   expect report.contains("Deepest simulated stack: {total} bytes\n")
+}
+
+type TaskCount = Int where 1 <= it <= 16
+
+test "every column and count is what the model makes of the printed settings" (
+  seed: u32,
+  count: TaskCount,
+) {
+  tasks = model.planted(seed, count).tasks.sorted_by(task => task.id)
+  list = task_list.parse(listing(tasks))
+  checked = try plan.check(search.fewest_preemptions(list.tasks, plenty_of_steps), plenty_of_steps)
+  effort = simulation.Effort { random_runs: 0, seed, max_jobs: 1_000_000 }
+  report = text(list, checked, simulation.confirm(checked, effort))
+
+  rows = rows_under(report, "priority  threshold").reversed()
+  printed = Settings {
+    tasks: rows.map(words => tasks[number(words[0][1..])]),
+    thresholds: rows.map(words => Size(number(words[2]))),
+  }
+
+  expect printed == checked.settings
+
+  var jobs = rows_under(report, "frame  total").size, pairs = 0, preemptions = 0
+  for priority, task in printed.tasks {
+    threshold = printed.thresholds[priority]
+    blocking = model.blocking(printed, priority)
+    run = try model.worst_case(printed, priority)
+    expect rows[priority][1..].map(word => number(word))
+      == [priority, threshold, blocking, run.slowest, run.slowest, task.deadline]
+
+    jobs += run.jobs
+    for higher in priority + 1..count {
+      pairs += 1
+      if higher > threshold { preemptions += 1 }
+    }
+  }
+
+  expect report.contains("can preempt the other: {preemptions} of {pairs}\n")
+  expect report.contains("Sum of all the stack sizes: {tasks.sum(task => task.stack)} bytes\n")
+  expect report.contains("Simulated {jobs} jobs in {count + 1} runs,")
+  expect rows_under(report, "frame  total").all(link => link[1] != "0")
+
+  percent = try (try report.cut_text("load of ").1).cut('%').0.to_float()
+  expect (percent - tasks.sum(task => F64(100 * task.cost) / F64(task.period))).abs() < 0.0501
+}
+
+test "what the kernel saw is printed as it is, even where it falls short of the analysis" {
+  list = task_list.parse(listing(classic_tasks()))
+  checked = try plan.check(Settings { tasks: list.tasks, thresholds: [1, 2, 2] }, plenty_of_steps)
+  outcome = Outcome { runs: 7, runs_cut_short: 1, jobs: 9, peak_stack: 400, responses: [3, 2, 1] }
+  report = text(list, checked, outcome)
+  expect rows_under(report, "priority  threshold").map(words => words[4..6].join(" "))
+    == ["40 1", "75 2", "95 3"]
+  expect report.contains("Stack requirement: 500 bytes\n")
+  expect report.contains("Deepest simulated stack: 400 bytes\n")
+  expect report.ends_with("(see --max-jobs): 1\n")
 }
