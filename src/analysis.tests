@@ -39,3 +39,10 @@ test "it gives up on a busy period that never ends" {
   huge = tasks_of([(max_ticks - 1, max_ticks, max_ticks - 1, 0)])
   expect response_time(huge[0], rivals, plenty_of_steps) fails :too_long
 }
+
+test "it follows a busy period right up to its limit" {
+  // Each job makes up one tick of the blocking, and job 2,000 is released at 10^18.
+  tasks = tasks_of([(max_ticks / 2, max_ticks, max_ticks / 2 - 1, 0)])
+  expect lowest_response(tasks, blocking: 2001, waiting: 0) == max_ticks / 2 + 2000
+  expect lowest_response(tasks, blocking: 2002, waiting: 0) fails :too_long
+}

@@ -6,7 +6,7 @@ import ./settings { Settings }
 // The words of each line in the block of the report that has this heading, after the heading.
 fn rows_under(report: Str, heading: Str) -> List<List<Str>> {
   block = report.cut_text(heading).1 else panic("no heading {heading}")
-  block.cut_text("\n\n").0.lines()[1..].map(line => line.words().list())
+  block.cut_text("\n\n").0.split('\n').list()[1..].map(line => line.words().list())
 }
 
 fn number(word: Str) -> Int { word.to_int() else panic("not a number: {word}") }
@@ -93,4 +93,11 @@ test "what the kernel saw is printed as it is, even where it falls short of the 
   expect report.contains("Stack requirement: 500 bytes\n")
   expect report.contains("Deepest simulated stack: 400 bytes\n")
   expect report.ends_with("(see --max-jobs): 1\n")
+}
+
+test "a task that needs no stack is left out of the chain, even if that empties it" {
+  list = task_list.parse("idle 5 5 1 0")
+  checked = try plan.check(Settings { tasks: list.tasks, thresholds: [0] }, plenty_of_steps)
+  expect rows_under(chain_table(list, checked) + "\n", "frame  total").is_empty()
+  expect summary(checked).ends_with("Stack requirement: 0 bytes\n")
 }

@@ -137,3 +137,31 @@ test "for a meter's worth of tasks, it does at least as well as a setting that's
   expect preemptions(known).has_all(preemptions(found))
   expect chain.heaviest(found).bytes <= chain.heaviest(known).bytes
 }
+
+fn scaled(tasks: [Task], factor: Int) -> List<Task> {
+  tasks.map(task => Task {
+    ..task,
+    period: task.period * factor,
+    deadline: task.deadline * factor,
+    cost: task.cost * factor,
+  })
+}
+
+test "in the smallest unit of time that fits, the settings and responses are the same" (seed: u32) {
+  tasks = model.planted(seed, 12).tasks
+  factor = task_list.max_ticks / (try tasks.map(task => max(task.period, task.deadline)).max())
+  small = fewest_preemptions(tasks, plenty_of_steps)
+  large = fewest_preemptions(scaled(tasks, factor), plenty_of_steps)
+  expect large == Settings { ..small, tasks: scaled(small.tasks, factor) }
+
+  checked = try plan.check(large, plenty_of_steps)
+  for priority, response in checked.responses {
+    expect response == factor * (try model.worst_case(small, priority)).slowest
+  }
+}
+
+test "costs whose sum wouldn't fit in 64 bits are an overload" {
+  most = task_list.max_ticks
+  tasks = tasks_of(List.filled(10_000, (most, most, most, 0)))
+  expect fewest_preemptions(tasks, plenty_of_steps) fails :overloaded
+}

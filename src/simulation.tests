@@ -1,6 +1,8 @@
-import ./helpers { all_thresholds, classic_tasks, plenty_of_steps, random_tasks }
+import ./helpers { all_thresholds, classic_tasks, plenty_of_steps, random_tasks, tasks_of }
 import ./load
+import ./search { Impossible }
 import ./settings { Settings }
+import ./task_list { max_ticks }
 
 const thorough = Effort { random_runs: 10, seed: 1, max_jobs: 1_000_000 }
 
@@ -65,4 +67,40 @@ test "a random job never costs more, or comes sooner, than its task says" (task:
     arrival = random_arrival(edit rng, task)
     expect arrival.cost <= task.cost and arrival.gap >= task.period
   }
+}
+
+// Returns tasks with unrelated times of up to 10^15, a load of up to 100%, and the largest stacks.
+fn huge_tasks(seed: Int, count: Size) -> List<Task> {
+  var rng = random.new(seed)
+  List.filled_by(count, id => {
+    longest = max_ticks / [1, 1, 5, 25][rng.below(4)]
+    period = rng.between(longest / 2, longest)
+    cost = rng.between(period / count * 3 / 4, period / count)
+    deadline = rng.between(period, min(2 * period, max_ticks))
+    Task { id, period, deadline, cost, stack: (1 << 32) - 1 - rng.below(100) }
+  })
+}
+
+test "with the largest numbers too, the runs reach exactly the analysis's responses and stack" (
+  seed: u32,
+) {
+  tasks = huge_tasks(seed, each(2, 5, 14))
+  settings = search.fewest_preemptions(tasks, plenty_of_steps) catch Impossible(_) { return }
+  checked = try plan.check(settings, plenty_of_steps)
+  outcome = confirm(checked, Effort { ..thorough, seed })
+  expect outcome.responses == checked.responses and outcome.runs_cut_short == 0
+  expect outcome.peak_stack == checked.heaviest.bytes
+}
+
+test "the kernel follows a busy period of nearly 10^18 ticks" {
+  // Each takes half of the processor, and their releases meet again after 999 * 10^15 ticks.
+  unit = max_ticks / 2000
+  tasks =
+    tasks_of([(2000 * unit, max_ticks, 1000 * unit, 0), (1998 * unit, max_ticks, 999 * unit, 0)])
+  checked = try plan.check(Settings { tasks, thresholds: [1, 1] }, plenty_of_steps)
+  outcome = confirm(checked, Effort { ..thorough, random_runs: 0 })
+  expect outcome.responses == checked.responses and outcome.runs_cut_short == 0
+
+  // The lower task's worst case has all those jobs, and the higher's has two and its blocker.
+  expect outcome.jobs == 999 + 1000 + 3
 }
