@@ -32,6 +32,17 @@ table Failure | exit_code: u8 {
 }
 
 fn main() -> u8 {
+  // The report is of the plan that was found for the list that was read, and of its simulation.
+  claim before report.text(listed, proposed, simulated) {
+    (last task_list.parse returned parsed and parsed == listed)
+      and (last find_plan(listed, _) returned found and found == proposed)
+      and (last simulation.confirm(proposed, _) returned seen and seen == simulated)
+  }
+
+  claim before report_failure(failure, _) {
+    if failure is :impossible { find_plan failed Impossible(_) }
+  }
+
   options = cli.read<Options>("thresholds") catch e { return cli.report(e) }
   input = read_input(options.file) catch e { return report_failure(:bad_input, "{e}") }
   list = task_list.parse(input) catch e { return report_failure(:bad_input, "{e}") }

@@ -22,6 +22,11 @@ pub data Outcome {
 pub fn confirm(plan: Plan, effort: Effort) -> Outcome {
   claim result.peak_stack <= plan.heaviest.bytes
 
+  // This one holds because it's checked below, on every run.
+  claim every priority, response in result.responses {
+    plan.responses.get(priority) is some(allowed) and response <= allowed
+  }
+
   var kernel = Kernel.new(plan.settings), runs = 1, runs_cut_short = 0
   run_chain(edit kernel, plan.heaviest.priorities)
 
