@@ -99,11 +99,6 @@ pub fn response_time(task: Task, rivals: Rivals, max_steps: Size) -> Int? fails 
     invariant 0 <= job and 0 <= previous_finish and worst <= task.deadline
     invariant every earlier in 0..job { job_responds_within(task, rivals, earlier, worst) }
     invariant is_in_busy_period(task, rivals, job)
-    invariant if job == 0 {
-      previous_finish == 0
-    } else {
-      runs_until(task, rivals, job - 1, previous_finish)
-    }
 
     invariant not responds_within(task, rivals, worst - 1)
 
@@ -129,14 +124,11 @@ pub fn response_time(task: Task, rivals: Rivals, max_steps: Size) -> Int? fails 
         start + task.cost <= other_finish and is_done_by(committed, preempting, other_finish)
       }
     } by {
-      prove is_done_by(backlog + 1, rivals.higher, other_start + 1)
       work_grows(rivals.higher[..rivals.waiting], first_tick, other_start + 1)
     }
 
     finish = try catch_up(committed, preempting, start + task.cost, due, edit steps_left)
     prove job_fits(task, rivals, job, start, finish)
-    prove runs_until(task, rivals, job, finish)
-    proof slow_job_counts(task, rivals, job, finish, finish - release - 1)
     worst = max(worst, finish - release)
 
     // The rivals that had to wait run next, and may push the busy period into the next job.
@@ -176,7 +168,7 @@ fn catch_up(backlog: Int, tasks: [Task], earliest: Int, latest: Int, edit steps_
 
   var time = earliest
   while time <= latest {
-    invariant earliest <= time
+    // No step jumps over an answer.
     invariant every sooner in earliest..time { not is_done_by(backlog, tasks, sooner) }
 
     if steps_left == 0 { fail GaveUp.too_many_steps }

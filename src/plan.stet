@@ -42,9 +42,6 @@ pub fn check(take settings: Settings, max_steps: Size) -> Plan? {
   for priority, task in settings.tasks {
     proof analysis.slice_is_sustainable(settings.tasks, priority, priority + 1)
     proof analysis.slice_is_sustainable(settings.tasks, priority + 1, settings.tasks.size)
-    prove settings.tasks[priority..priority + 1] == [task]
-    prove meets_deadline(settings, priority)
-      == responds_within(task, rivals_of(settings, priority), task.deadline)
     responses.push(try analysis.response_time(task, rivals_of(settings, priority), max_steps))
   }
 

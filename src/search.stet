@@ -135,16 +135,11 @@ pub fn fewest_preemptions(tasks: [Task], max_steps: Size) -> Settings {
   }
 
   by_deadline = tasks.sorted_by(task => (task.deadline, task.id))
-  proof analysis.reordering_is_sustainable(tasks, by_deadline)
   proof order_is_ignored(tasks, by_deadline)
   var search = Search { preemptors: List.filled(tasks.size, BitSet.new()), max_steps }
   loop {
-    invariant search.preemptors.size == tasks.size
-    invariant are_all_forced(search.preemptors, by_deadline)
-
     known = search.preemptions
     settings = search.round(by_deadline)
-    proof analysis.reordering_is_sustainable(by_deadline, settings.tasks)
     proof known_preemptions_are_needed(tasks, by_deadline, settings, search.preemptors)
     if search.preemptions == known { return settings }
   }
@@ -167,23 +162,24 @@ fn Search.round(edit self, by_deadline: [Task]) -> Settings {
   var unplaced = copy by_deadline, tasks = List<Task>(), thresholds = List<Size>()
   var blockers = Heap<Blocker>()
   while not unplaced.is_empty() {
+    // No task is lost, and the heap holds those whose thresholds are rising.
     invariant is_permutation(tasks + unplaced, by_deadline) and is_by_deadline(unplaced)
-    invariant @preemptors.size == old @preemptors.size
-    invariant are_all_forced(@preemptors, by_deadline)
+    invariant is_partial(tasks, thresholds, by_deadline.size)
     invariant are_the_rising(blockers.items(), tasks, thresholds, by_deadline.size)
     invariant is_heap(blockers.items(), is_longer)
-    invariant is_partial(tasks, thresholds, by_deadline.size)
+
+    // Each preemption so far is known, and every solution has all those that are known.
     invariant are_all_known(@preemptors, tasks, thresholds)
     invariant stopped_are_preempted(@preemptors, tasks, thresholds, unplaced)
+    invariant are_all_forced(@preemptors, by_deadline) and @preemptors.size == old @preemptors.size
+
+    // The placed tasks will meet their deadlines, unless the round counts a new preemption.
+    invariant placed_will_fit(by_deadline, old @preemptors, tasks, thresholds)
     invariant knows_all_of(@preemptors, old @preemptors) and @preemptions >= old @preemptions
     invariant @preemptions > old @preemptions or knows_all_of(old @preemptors, @preemptors)
-    invariant breaks_ties(by_deadline, tasks, thresholds)
-    invariant placed_will_fit(by_deadline, old @preemptors, tasks, thresholds)
 
-    prove tasks.size + unplaced.size == by_deadline.size
     proof parts_are_apart(by_deadline, tasks, unplaced)
     proof rest_is_sustainable(by_deadline, tasks, unplaced)
-    proof heap_root_is_minimum(blockers.items(), is_longer)
 
     blocking = blockers.peek()?.cost else 0
     if @find_lowest(unplaced, blocking) is some(index) {
@@ -211,18 +207,12 @@ fn Search.round(edit self, by_deadline: [Task]) -> Settings {
 
       proof all_preempt_blocker(by_deadline, tasks, unplaced, @preemptors, longest.priority)
       proof others_keep_rising(before_pop, blockers.items(), tasks, thresholds, by_deadline.size)
-      proof stopped_breaks_ties(by_deadline, tasks, thresholds, longest.priority)
-      spec rising = thresholds
       thresholds[longest.priority] = tasks.size - 1
-      proof stopped_will_fit(by_deadline, old @preemptors, tasks, rising, thresholds)
       @add_preemptors(tasks[longest.priority], unplaced)
     }
   }
 
   settings = Settings { tasks, thresholds }
-  prove if @preemptions == old @preemptions {
-    may_end_with(settings, by_deadline, old @preemptors, settings.tasks, settings.thresholds)
-  }
 
   settings
 }
@@ -238,16 +228,7 @@ fn Search.add_preemptors(edit self, started: Task, rivals: [Task]) {
   }
 
   edit preemptors = @preemptors[started.id]
-  for done, task in rivals {
-    invariant @preemptions >= old @preemptions
-    invariant @preemptions > old @preemptions
-      or every added in rivals[..done] { is_known(old @preemptors, added.id, started.id) }
-    invariant every rival: Size {
-      preemptors.has(rival)
-        == (is_known(old @preemptors, rival, started.id)
-          or any added in rivals[..done] { added.id == rival })
-    }
-
+  for task in rivals {
     if preemptors.add(task.id) { @preemptions += 1 }
   }
 }
@@ -280,10 +261,6 @@ fn Search.find_lowest(self, unplaced: [Task], blocking: Size) -> Size? {
 
   var higher = List<Task>()
   for index, task in reverse unplaced {
-    invariant every later in index..unplaced.size {
-      not can_be_lowest(unplaced, later, @preemptors, blocking)
-    }
-
     if task.deadline < least_response {
       prove every earlier in 0..=index {
         not can_be_lowest(unplaced, earlier, @preemptors, blocking)
@@ -312,8 +289,6 @@ fn Search.find_lowest(self, unplaced: [Task], blocking: Size) -> Size? {
 
     proof rivals_are_sustainable(unplaced, index, preemptors)
     rivals = Rivals { blocking, higher, waiting }
-    prove can_be_lowest(unplaced, index, @preemptors, blocking)
-      == responds_within(task, rivals, task.deadline)
     if analysis.response_time(task, rivals, @max_steps) is not none { return index }
   }
 

@@ -4,10 +4,6 @@ pub proof fn work_grows(tasks: [Task], earlier: Int, later: Int) {
   require 0 <= earlier <= later
 
   claim 0 <= work(tasks, earlier) <= work(tasks, later)
-
-  prove every task in tasks {
-    0 <= earlier.ceil_div(task.period) * task.cost <= later.ceil_div(task.period) * task.cost
-  }
 }
 
 pub proof fn slice_is_sustainable(tasks: [Task], from: Int, to: Int) {
@@ -17,9 +13,6 @@ pub proof fn slice_is_sustainable(tasks: [Task], from: Int, to: Int) {
 
   prove every time: Int {
     if time >= 0 { work(tasks[from..to], time) <= work(tasks, time) }
-  } by {
-    work_grows(tasks[..from], 0, time)
-    work_grows(tasks[to..], 0, time)
   }
 }
 
@@ -27,8 +20,6 @@ pub proof fn reordering_is_sustainable(tasks: [Task], reordered: [Task]) {
   require is_sustainable(tasks), is_permutation(reordered, tasks)
 
   claim is_sustainable(reordered)
-
-  prove every time: Int { work(reordered, time) == work(tasks, time) }
 }
 
 // A job is over by any time at which the processor has caught up with it.
@@ -37,7 +28,6 @@ proof fn fits_once_caught_up(task: Task, rivals: Rivals, job: Int, time: Int) {
 
   claim job_fits(task, rivals, job, time - task.cost, time)
 
-  work_grows(rivals.higher, 0, time)
   work_grows(rivals.higher, time - task.cost + 1, time)
   work_grows(rivals.higher[..rivals.waiting], time - task.cost + 1, time)
 }
@@ -92,7 +82,6 @@ pub proof fn first_job_waits_for_all(task: Task, rivals: Rivals, response: Int) 
 
   claim rivals.blocking + work(rivals.higher, 1) + task.cost <= response
 
-  prove job_responds_within(task, rivals, 0, response)
   prove every start: Int, finish: Int {
     if job_fits(task, rivals, 0, start, finish) {
       rivals.blocking + work(rivals.higher, 1) + task.cost <= finish

@@ -64,8 +64,6 @@ proof fn next_will_fit(
   claim placed_will_fit(all, earlier, placed + [unplaced[index]], thresholds + [Size(all.size - 1)])
 
   task = unplaced[index]
-  order_is_ignored(all, placed + unplaced)
-  parts_are_apart(all, placed, unplaced)
   prove every final: Settings {
     if may_end_with(final, all, earlier, placed + [task], thresholds + [Size(all.size - 1)]) {
       may_end_with(final, all, earlier, placed, thresholds) and meets_deadline(final, placed.size)
@@ -74,28 +72,7 @@ proof fn next_will_fit(
     order_is_ignored(all, final.tasks)
     prove may_end_with(final, all, earlier, placed, thresholds)
     prove final.tasks[placed.size] == task
-    prove every high in placed.size..final.tasks.size { unplaced.has(final.tasks[high]) }
     fits_as_tested(final, placed.size, unplaced, index, preemptors, blocking)
-  }
-}
-
-// Stopping a threshold only narrows the ways in which the round may end.
-proof fn stopped_will_fit(
-  all: [Task],
-  earlier: [BitSet],
-  placed: [Task],
-  thresholds: [Size],
-  stopped: [Size],
-) {
-  require placed_will_fit(all, earlier, placed, thresholds), stopped.size == thresholds.size
-  require every priority, threshold in stopped { threshold <= thresholds[priority] }
-
-  claim placed_will_fit(all, earlier, placed, stopped)
-
-  prove every final: Settings {
-    if may_end_with(final, all, earlier, placed, stopped) {
-      may_end_with(final, all, earlier, placed, thresholds)
-    }
   }
 }
 
@@ -119,9 +96,6 @@ proof fn fits_as_tested(
   task = unplaced[index]
   easier = rivals_of(final, priority)
   harder = rivals_at_bottom(unplaced, task, preemptors[task.id], blocking)
-  prove harder.higher[harder.waiting..] == interrupters(unplaced, preemptors[task.id])
-  prove is_subset(easier.higher, harder.higher)
-  prove is_subset(easier.higher[easier.waiting..], interrupters(unplaced, preemptors[task.id]))
   analysis.fewer_rivals_are_no_worse(easier, harder, [])
   analysis.easier_rivals_keep_response(task, easier, harder, task.deadline)
 }

@@ -20,8 +20,6 @@ proof fn order_is_ignored(tasks: [Task], reordered: [Task]) {
 
   claim is_subset(reordered, tasks) and is_subset(tasks, reordered)
   claim every other: Settings { is_solution(other, reordered) == is_solution(other, tasks) }
-
-  permutation_distinct(reordered, tasks, task => task.id)
 }
 
 // The lowest task's busy period would have to end.
@@ -33,20 +31,12 @@ proof fn overload_has_no_solution(tasks: [Task]) {
   prove work(tasks, 1) > 1
   prove every other: Settings { not is_solution(other, tasks) } by {
     if is_solution(other, tasks) {
-      prove other.tasks.size > 0
       lowest = other.tasks[0]
       prove every jobs: Int, end: Int {
         not analysis.busy_period_ends(lowest, rivals_of(other, 0), jobs, end)
       } by {
-        if 0 < end <= jobs * lowest.period {
-          prove work(other.tasks, end) == work(tasks, end) and work(tasks, end) > end
-          prove end.ceil_div(lowest.period) <= jobs
-          prove work(other.tasks, end)
-            == end.ceil_div(lowest.period) * lowest.cost + work(other.tasks[1..], end)
-        }
+        if 0 < end <= jobs * lowest.period { prove end.ceil_div(lowest.period) <= jobs }
       }
-
-      prove meets_deadline(other, 0)
     }
   }
 }
@@ -80,7 +70,6 @@ proof fn bottom_rivals_are_listed(unplaced: [Task], task: Task, preemptors: BitS
   claim is_subset(interrupters(unplaced, preemptors), unplaced)
 
   prove is_subset(waiters(unplaced, task, preemptors), unplaced)
-  prove is_subset(interrupters(unplaced, preemptors), unplaced)
 }
 
 // In a solution, the lowest of the unplaced tasks has all the rivals that the search gives it, and
@@ -114,45 +103,21 @@ proof fn solutions_lowest_fits(
   order_is_ignored(all, other.tasks)
   task = unplaced[index]
   priority = priority_in(other, task)
-  prove all.has(task) and task.id < preemptors.size
   known = preemptors[task.id]
   easier = rivals_at_bottom(unplaced, task, known, blocking)
   harder = rivals_of(other, priority)
   bottom_rivals_are_listed(unplaced, task, known)
   prove every rival in unplaced {
     if known.has(rival.id) { preempts(other, rival, task) }
-  } by {
-    prove is_forced(all, rival, task)
   }
 
-  prove every rival in interrupters(unplaced, known) {
-    harder.higher[harder.waiting..].has(rival)
-  } by {
-    prove unplaced.has(rival) and preempts(other, rival, task)
-    is_listed_above(other, rival, other.thresholds[priority])
-  }
+  prove every rival in interrupters(unplaced, known) { harder.higher[harder.waiting..].has(rival) }
 
-  prove every rival in easier.higher { harder.higher.has(rival) } by {
-    prove unplaced.has(rival) and rival != task
-    is_listed_above(other, rival, priority)
-  }
-
-  prove every rival in demoted { harder.higher.has(rival) } by {
-    is_listed_above(other, rival, priority)
-  }
+  prove every rival in easier.higher { harder.higher.has(rival) }
 
   prove easier.higher[easier.waiting..] == interrupters(unplaced, known)
-  prove meets_deadline(other, priority)
   analysis.fewer_rivals_are_no_worse(easier, harder, demoted)
   analysis.easier_rivals_keep_response(task, easier, harder, task.deadline)
-}
-
-proof fn is_listed_above(settings: Settings, task: Task, level: Int) {
-  require settings.tasks.has(task), 0 <= level < priority_in(settings, task)
-
-  claim settings.tasks[level + 1..].has(task)
-
-  prove settings.tasks[level + 1..][priority_in(settings, task) - level - 1] == task
 }
 
 spec fn is_stuck(unplaced: [Task], preemptors: [BitSet], blocking: Size) -> Bool {
@@ -167,10 +132,6 @@ proof fn parts_are_apart(all: [Task], placed: [Task], unplaced: [Task]) {
   claim every task in placed {
     every rival in unplaced { task.id != rival.id }
   }
-
-  order_is_ignored(all, placed + unplaced)
-  prove every i, task in placed { (placed + unplaced)[i] == task }
-  prove every i, task in unplaced { (placed + unplaced)[placed.size + i] == task }
 }
 
 proof fn stuck_has_no_solution(
@@ -184,10 +145,8 @@ proof fn stuck_has_no_solution(
 
   claim not has_solution(all)
 
-  parts_are_apart(all, placed, unplaced)
   prove every other: Settings { not is_solution(other, all) } by {
     if is_solution(other, all) {
-      order_is_ignored(all, other.tasks)
       solutions_lowest_fits(all, other, unplaced, lowest_in(other, unplaced), preemptors, 0, [])
     }
   }
@@ -212,9 +171,7 @@ proof fn all_preempt_blocker(
       every rival in unplaced { preempts(other, rival, blocker) }
     }
   } by {
-    order_is_ignored(all, other.tasks)
     index = lowest_in(other, unplaced)
-    prove other.tasks.has(blocker) and other.tasks.has(unplaced[index])
     if priority_in(other, unplaced[index]) < priority_in(other, blocker) {
       // It would have to wait for the blocker.
       solutions_lowest_fits(all, other, unplaced, index, preemptors, blocker.cost, [blocker])
@@ -237,15 +194,11 @@ proof fn known_preemptions_are_needed(
   claim has_no_needless_preemption(found, tasks)
   claim no_solution_needs_less(tasks, most_bytes(found, 0))
 
-  order_is_ignored(tasks, all)
-  order_is_ignored(all, found.tasks)
   prove every other: Settings {
     if is_solution(other, all) {
       has_preemptions_of(other, found) and most_bytes(found, 0) <= most_bytes(other, 0)
     }
   } by {
-    order_is_ignored(all, other.tasks)
-    prove has_preemptions_of(other, found)
     more_preemptions_need_more_stack(found, other, 0, 0)
   }
 }

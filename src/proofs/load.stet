@@ -18,9 +18,7 @@ proof fn add_to_load(tasks: [Task], task: Task, busy: Int, total: Int) {
     has_load_at(tasks + [task], busy * task.period + total * task.cost, total * task.period, time)
   } by {
     jobs = time.ceil_div(task.period)
-    prove has_load_at(tasks, busy, total, time)
     prove work(tasks + [task], time) == work(tasks, time) + jobs * task.cost
-    scale_bounds(busy * time, total * work(tasks, time), busy * (time + max_ticks), task.period)
     scale_bounds(time, jobs * task.period, time + max_ticks, total * task.cost)
   }
 }

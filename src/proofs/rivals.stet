@@ -27,28 +27,10 @@ pub proof fn easier_rivals_keep_response(
 
   claim responds_within(task, easier, response)
 
-  prove every time: Int {
-    if time > 0 {
-      easier.blocking + work(easier.higher, time) <= harder.blocking + work(harder.higher, time)
-    }
-  } by {
-    prove delay(easier, time, time) <= delay(harder, time, time)
-  }
-
-  prove every job: Int, start: Int, finish: Int {
-    if job_fits(task, harder, job, start, finish) { job_fits(task, easier, job, start, finish) }
-  } by {
-    prove delay(easier, start + 1, finish) <= delay(harder, start + 1, finish)
-  }
-
   prove every job: Int {
     if job_responds_within(task, harder, job, response) {
       job_responds_within(task, easier, job, response)
     }
-  }
-
-  prove every jobs: Int, end: Int {
-    if busy_period_ends(task, harder, jobs, end) { busy_period_ends(task, easier, jobs, end) }
   }
 }
 
@@ -72,8 +54,6 @@ pub proof fn subset_works_less(some_tasks: [Task], tasks: [Task], from: Int, to:
 
   if some_tasks.last() is some(task) and tasks.find(task) is some(index) {
     subset_works_less(some_tasks[..some_tasks.size - 1], tasks.without(index), from, to)
-  } else {
-    work_grows(tasks, from, to)
   }
 }
 

@@ -14,9 +14,7 @@ proof fn rest_is_sustainable(all: [Task], placed: [Task], unplaced: [Task]) {
 
   claim is_sustainable(unplaced)
 
-  analysis.reordering_is_sustainable(all, placed + unplaced)
   analysis.slice_is_sustainable(placed + unplaced, placed.size, placed.size + unplaced.size)
-  prove (placed + unplaced)[placed.size..placed.size + unplaced.size] == unplaced
 }
 
 proof fn rivals_are_sustainable(unplaced: [Task], index: Int, preemptors: BitSet) {
@@ -28,7 +26,6 @@ proof fn rivals_are_sustainable(unplaced: [Task], index: Int, preemptors: BitSet
   )
 
   analysis.slice_is_sustainable(unplaced, index, index + 1)
-  prove unplaced[index..index + 1] == [unplaced[index]]
   prove every time: Int {
     if time >= 0 {
       work(
@@ -157,15 +154,4 @@ proof fn others_keep_rising(
     thresholds.with_item_at(blockers[0].priority, Size(placed.size - 1)),
     count,
   )
-
-  prove every blocker in rest {
-    blockers.has(blocker)
-      and blocker.priority != blockers[0].priority
-      and rest.count_of(blocker) == 1
-  } by {
-    permutation_count_of(rest + [blockers[0]], blockers, blocker)
-    prove rest.count_of(blocker) >= 1 and blockers.has(blocker)
-    prove blockers.count_of(blocker) == 1
-    prove blocker != blockers[0]
-  }
 }

@@ -29,9 +29,7 @@ proof fn next_breaks_ties(
       not goes_lower(other.tasks[priority], longer[priority])
     }
   } by {
-    prove agrees_below(other, placed, thresholds, priority)
     if priority == placed.size {
-      prove blocking <= rivals_of(other, priority).blocking
       next_of_solution_fits(all, other, placed, unplaced, preemptors, blocking)
     }
   }
@@ -55,27 +53,8 @@ proof fn next_of_solution_fits(
   claim can_be_lowest(unplaced, lowest_in(other, unplaced), preemptors, blocking)
 
   parts_are_apart(all, placed, unplaced)
-  order_is_ignored(all, placed + unplaced)
   order_is_ignored(all, other.tasks)
   index = lowest_in(other, unplaced)
   prove (placed + unplaced).has(other.tasks[placed.size])
-  prove unplaced.has(other.tasks[placed.size])
-  prove priority_in(other, other.tasks[placed.size]) == placed.size
-  prove priority_in(other, unplaced[index]) == placed.size
   solutions_lowest_fits(all, other, unplaced, index, preemptors, blocking, [])
-}
-
-proof fn stopped_breaks_ties(all: [Task], placed: [Task], thresholds: [Size], low: Int) {
-  require breaks_ties(all, placed, thresholds),
-    thresholds.size == placed.size,
-    0 <= low < placed.size
-
-  claim breaks_ties(all, placed, thresholds.with_item_at(low, Size(placed.size - 1)))
-
-  stopped = thresholds.with_item_at(low, Size(placed.size - 1))
-  prove every other: Settings, priority: Size {
-    if priority < placed.size and agrees_below(other, placed, stopped, priority) {
-      agrees_below(other, placed, thresholds, priority)
-    }
-  }
 }
