@@ -99,7 +99,6 @@ pub fn response_time(task: Task, rivals: Rivals, max_steps: Size) -> Int? fails 
     invariant 0 <= job and 0 <= previous_finish and worst <= task.deadline
     invariant every earlier in 0..job { job_responds_within(task, rivals, earlier, worst) }
     invariant is_in_busy_period(task, rivals, job)
-
     invariant not responds_within(task, rivals, worst - 1)
 
     release = job * task.period

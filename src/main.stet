@@ -8,6 +8,7 @@ import ./plan { Plan }
 import ./report
 import ./search { Impossible }
 import ./simulation { Effort }
+import ./solution
 import ./task_list { TaskList }
 
 // Assigns priorities and preemption thresholds so that tasks fit in the smallest shared stack.
@@ -72,20 +73,15 @@ fn find_plan(list: TaskList, max_steps: Size) -> Plan {
   // that are left out add up stack sizes and count pairs, which fit for up to 2^31 tasks.
   claim never panics except [chain.heaviest, search.Search.add_preemptors]
 
-  // Rules 5, 7 and 6 of NOTES.md.
+  // The tasks are only called impossible if no setting would do.
+  claim if fails Impossible(_) { not solution.has_solution(list.tasks) }
+
+  // The plan has each task once, and is the best that meets the deadlines.
   claim if succeeds { is_permutation(result.settings.tasks, list.tasks) }
   claim if succeeds {
-    search.no_solution_needs_less(list.tasks, result.heaviest.bytes)
-  }
-
-  claim if succeeds {
-    search.has_no_needless_preemption(result.settings, list.tasks)
-  }
-
-  claim if fails Impossible(_) { not search.has_solution(list.tasks) }
-
-  claim if succeeds {
-    search.breaks_ties(list.tasks, result.settings.tasks, result.settings.thresholds)
+    solution.no_solution_needs_less(list.tasks, result.heaviest.bytes)
+      and solution.has_no_needless_preemption(result.settings, list.tasks)
+      and solution.breaks_ties(list.tasks, result.settings.tasks, result.settings.thresholds)
   }
 
   settings = search.fewest_preemptions(list.tasks, max_steps)

@@ -1,3 +1,4 @@
+// Lemmas on work, and on why the analysis finds the least solution of its inequalities.
 part of analysis
 
 pub proof fn work_grows(tasks: [Task], earlier: Int, later: Int) {

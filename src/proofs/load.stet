@@ -1,3 +1,4 @@
+// The exact fraction that `is_overloaded` adds up bounds the work that the tasks can release.
 part of load
 
 // The work before `time` is the fraction `busy / total` of it, give or take a job of each task.

@@ -1,3 +1,4 @@
+// The terms for the state of a round, which the other proofs of the search share.
 part of search
 
 // The tasks above `task` that aren't known to preempt it, and those that are.
