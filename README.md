@@ -46,12 +46,28 @@ The kernel runs the heaviest chain, each task's worst case, and then some random
 It exits with 0 if it found settings, 1 if none meets every deadline, 2 for bad input, 3 if its output was lost, and 4 if the analysis gave up. A meter's tasks take milliseconds, a thousand take seconds, and ten thousand about a minute, nearly all of it in the simulation.
 
 ## What's proved
-- Any settings that it proposes have each task that was read exactly once, and pass the deadline analysis: the busy-period inequalities in src/analysis.stet hold for every job, with blocking by the longest lower task that can't be preempted. The deadlines are checked on every run, after the search, and it's that check that is proved.
+These hold for any number of tasks. A setting *works* if each task has its own priority, and the busy-period inequalities in src/analysis.stet have a solution, in 64-bit times, that puts every job within its deadline.
+
+- Any settings that it proposes have each task that was read exactly once, and work.
+- It only says that no setting meets every deadline if none works.
+- No setting that works needs less stack, or avoids any of the proposed preemptions.
+- Where several tasks could take a priority, given the settings below it, it goes to the longest deadline, and then to the task that's listed last.
+- Each response is the least that the inequalities allow. Each blocking time is exactly the cost of the longest lower task that can't be preempted, or 0 if there's none.
 - The stack requirement is the exact sum of the frames in the heaviest chain, the thresholds allow that chain, and they allow none that's heavier.
 - Raising any thresholds, with the same priorities, never increases the requirement.
 - The simulated kernel's stack never exceeds the requirement, whatever is released and whenever.
+- No sum of times overflows in the search or the analysis.
 
-## What's only checked or tested
-- That no simulated job takes longer than the analysis allows is checked on every run. Tests also show that the kernel reaches exactly the analysis's times and the stack requirement, and that it agrees with a model that goes tick by tick.
-- That the search finds settings whenever there are any, and that no others need less stack, is argued at the top of src/search.stet. It's tested against trying every setting, on sets of four and five tasks.
-- Reading the list, the test for overload and printing the report are tested.
+The proofs begin with the tasks as they were read, and stop at the plan that's handed to the report. They don't say that there's an answer: the analysis may give up, and that the search ends is only argued, at the top of src/search.stet.
+
+## What's checked on every run
+The program panics if one of these fails.
+- No simulated job takes longer than the analysis allows.
+- The simulation's times and counts don't overflow. Nor do the totals of stack sizes and of pairs of tasks, which would take over 2^31 tasks.
+
+## What's only tested
+- **That the inequalities describe a real kernel,** so that a task which passes is never late, and one that's refused can be. For three or four small tasks, each response is exactly the slowest in any run, with releases on any tick and jobs that end early. For every setting of 430 sets of four or five, the analysis agrees with a model that plays each worst case tick by tick, and shares none of its code.
+- **That it gives an answer.** For 12 to 40 tasks that are known to have a working setting, it finds one that the model accepts.
+- **The kernel.** It agrees with a model of its own, and reaches exactly the analysis's responses and stack requirement, also with times up to 10^15 and a busy period of nearly 10^18.
+- **The report.** Each column and count is compared with the model's, on lists of 1 to 16 tasks with no random runs.
+- **Reading the list, and the reason that's given when tasks are impossible.**
