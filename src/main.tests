@@ -67,6 +67,14 @@ test "bad input exits with 2" with scenarios {
   })
 }
 
+test "a comment that ends in a bare CR doesn't hide the next task" with scenarios {
+  with_tool(() => {
+    // Together these overload the processor, and the first alone doesn't.
+    expect run_command("", input: "a 10 10 6 100 # fast\rb 10 10 6 100 # slow\r")
+      == refusal(2, "line 1: the comment has a line break in it, but lines must end in LF or CR LF")
+  })
+}
+
 test "impossible tasks exit with 1, and say why" with scenarios {
   with_tool(() => {
     since = "no setting meets every deadline, since"
