@@ -14,6 +14,55 @@ test "any task reads back as it was written" (task: Task) {
   expect list.tasks == [Task { ..task, id: 0 }]
 }
 
+data Line { task: Task?, comment: Text? }
+
+// All that Unicode counts as the end of a line. Editors and terminals each show some of them so.
+const line_endings: List<Text> = [
+  "\n",
+  "\r\n",
+  "\r",
+  "\u{b}",
+  "\u{c}",
+  "\u{85}",
+  "\u{2028}",
+  "\u{2029}",
+]
+
+fn written(line: Line, name: Str) -> Text {
+  var text = ""
+  if line.task is some(task) {
+    text.add("{name} {task.period} {task.deadline} {task.cost} {task.stack}")
+  }
+
+  if line.comment is some(comment) {
+    text.push('#')
+    for c in comment.chars {
+      if not c.is_unsafe_to_print() { text.push_char(c) }
+    }
+  }
+
+  text
+}
+
+test "however a line ends, every listed task is read, or else the list is refused" (
+  lines: [Line; 5],
+) {
+  ending = each(line_endings)
+  position = each(0..5)
+  var input = "", listed = List<(Text, Task)>()
+  for index, line in lines {
+    input.add(written(line, "t{index}") + if index == position { ending } else { "\n" })
+    if line.task is some(task) { listed.push(("t{index}", Task { ..task, id: listed.size })) }
+  }
+
+  list = parse(input) catch _ {
+    expect listed.is_empty() or not ending.ends_with("\n")
+    return
+  }
+
+  expect list.tasks.map(task => ("{list.name(task)}", task)) == listed
+}
+
 test "a time that's out of range is refused, and its column is named" {
   bad = each("0", "-1", "+1", "1.5", "1ms", "1000000000000001", "99999999999999999999")
   expect parse("a {bad} 1 1 1") fails :line(1, :bad_time(:period))
