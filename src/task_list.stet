@@ -21,6 +21,7 @@ pub type TaskList { pub readonly tasks: List<Task>, names: List<Text> }
 pub fn TaskList.name(self, task: Task) -> Str { @names[task.id] }
 
 pub type Problem =
+  | break_in_comment
   | not_five_fields
   | unprintable_name
   | repeated_name(first_line: Int)
@@ -33,6 +34,7 @@ pub type Invalid = no_tasks | line(number: Int, Problem)
 Problem is Shown {
   fn text(self) -> Text {
     match self {
+      :break_in_comment => "the comment has a line break in it, but lines must end in LF or CR LF"
       :not_five_fields => "expected a name, a period, a deadline, a cost and a stack size"
       :unprintable_name => "the name isn't printable UTF-8"
       :repeated_name(first_line) => "the name was already used on line {first_line}"
@@ -60,7 +62,12 @@ pub fn parse(input: [u8]) -> TaskList {
     invariant first_lines.size == tasks.size
 
     number += 1
-    fields = line.cut('#').0.words().list()
+    (content, comment) = line.cut('#')
+    if comment is some(text) and has_line_break(text) {
+      fail Invalid.line(number, :break_in_comment)
+    }
+
+    fields = content.words().list()
     if fields.is_empty() { continue }
 
     (name, task) = parse_task(fields, tasks.size) catch problem {
@@ -74,6 +81,13 @@ pub fn parse(input: [u8]) -> TaskList {
 
   if tasks.is_empty() { fail Invalid.no_tasks }
   TaskList { tasks, names: first_lines.keys() }
+}
+
+// An editor may show what follows the break as a line of its own, so it could be a task.
+fn has_line_break(comment: [u8]) -> Bool {
+  comment.trim_end().utf8_lossy().char_list().any(c => {
+    c is '\r' | '\u{b}' | '\u{c}' | '\u{85}' | '\u{2028}' | '\u{2029}'
+  })
 }
 
 fn parse_task(fields: [[u8]], id: Size) -> (Text, Task) {

@@ -63,6 +63,10 @@ test "however a line ends, every listed task is read, or else the list is refuse
   expect list.tasks.map(task => ("{list.name(task)}", task)) == listed
 }
 
+test "a comment may end in extra CRs, or have the byte that Windows uses for an ellipsis" {
+  expect parse(concat(["a 1 1 1 1 # x\r\r\n# ", [0x85], " y\nb 1 1 1 1 # z\r"])).tasks.size == 2
+}
+
 test "a time that's out of range is refused, and its column is named" {
   bad = each("0", "-1", "+1", "1.5", "1ms", "1000000000000001", "99999999999999999999")
   expect parse("a {bad} 1 1 1") fails :line(1, :bad_time(:period))
