@@ -84,6 +84,12 @@ test "other mistakes are refused with their line's number" {
   expect parse("# nothing\n") fails :no_tasks
 }
 
+test "a task can't be listed twice by adding something invisible to its name" {
+  // Joining two files leaves a byte-order mark in the middle, and pasting leaves no-break spaces.
+  expect parse("adc 9 9 1 64\n\u{feff}adc 9 9 1 64") fails :line(2, :repeated_name(1))
+  expect parse("adc 9 9 1 64\nadc\u{a0} 9 9 1 64") fails :line(2, :unprintable_name)
+}
+
 test "damaged input is read or refused, and never crashes" (position: u8, new_byte: u8?) {
   var input = copy "# tasks\na 10 10 2 64\nb 20 30 5 128 # slow\n".bytes
   index = Int(position) % input.size
