@@ -1,3 +1,5 @@
+import unicode
+
 test "comments, blank lines, tabs and Windows line endings are allowed" {
   list =
     parse(concat([byte_order_mark, "# in ", [0xB5], "s\r\n\r\na\t1 2 3 4\r\n mètre 5 6 7 0# x"]))
@@ -88,6 +90,21 @@ test "a task can't be listed twice by adding something invisible to its name" {
   // Joining two files leaves a byte-order mark in the middle, and pasting leaves no-break spaces.
   expect parse("adc 9 9 1 64\n\u{feff}adc 9 9 1 64") fails :line(2, :repeated_name(1))
   expect parse("adc 9 9 1 64\nadc\u{a0} 9 9 1 64") fails :line(2, :unprintable_name)
+}
+
+test "a character makes a new name if it can be seen, however it's spelled, and not otherwise" {
+  set_time_limit(120s)
+  for code in 0..=0x10FFFF {
+    c = Char.of(u32(code)) else continue
+    with_and_without = "1 1 1 1 1\n1{c} 1 1 1 1"
+    if c.is_space() or unicode.is_default_ignorable(c) {
+      expect parse(with_and_without) fails :line(2, _)
+      expect parse("{c} 1 1 1 1") fails :line(_, :not_five_fields | :unprintable_name)
+    } else if unicode.is_printable(c) and c != '#' {
+      expect parse(with_and_without).names == ["1", "1{c}"]
+      expect parse("{c} 1 1 1 1\n{unicode.nfd("{c}")} 1 1 1 1") fails :line(2, :repeated_name(1))
+    }
+  }
 }
 
 test "damaged input is read or refused, and never crashes" (position: u8, new_byte: u8?) {
