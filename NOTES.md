@@ -23,5 +23,6 @@
 - Where several tasks could take a priority, the lower one goes to the longer deadline, and then to the task that's listed later.
 - Times are from 1 to 10^15, and stack sizes from 0 to 2^32 - 1, so that the arithmetic fits in 64 bits. For the same reason, the analysis gives up on a busy period of more than 10^18.
 - Lines end in LF or CR LF. A comment that runs on past any other line break, such as a bare CR, is bad input, since it could hide a task.
-- A name is any printable UTF-8 with no space or `#`, and can't be used twice. A list with no tasks is bad input.
+- A name is any printable UTF-8 with no `#` and no kind of space, and can't be used twice. Case matters, but invisible characters and the way that an accent is encoded don't.
+- A list with no tasks is bad input.
 - A task whose stack size is 0 is left out of the printed chain.

@@ -2,6 +2,7 @@
 //
 //     # name    period  deadline  cost  stack
 //     sample    250     250       40    128
+import unicode
 
 // Times are in any one unit. This is 11 days in nanoseconds, and leaves the analysis room to add
 // up a thousand such times in 64 bits.
@@ -36,7 +37,7 @@ Problem is Shown {
     match self {
       :break_in_comment => "the comment has a line break in it, but lines must end in LF or CR LF"
       :not_five_fields => "expected a name, a period, a deadline, a cost and a stack size"
-      :unprintable_name => "the name isn't printable UTF-8"
+      :unprintable_name => "the name must be printable UTF-8, with no kind of space"
       :repeated_name(first_line) => "the name was already used on line {first_line}"
       :bad_time(column) => "the {column.name} must be a whole number from 1 to {max_ticks}"
       :bad_stack => "the stack size must be a whole number from 0 to {max_stack_bytes}"
@@ -57,9 +58,9 @@ const byte_order_mark: [u8; 3] = [0xEF, 0xBB, 0xBF]
 
 // It takes bytes, so that a comment may be in any encoding.
 pub fn parse(input: [u8]) -> TaskList {
-  var tasks = List<Task>(), first_lines = Map<Text, Int>(), number = 0
+  var tasks = List<Task>(), names = List<Text>(), first_lines = Map<Text, Int>(), number = 0
   for line in (input.strip_prefix(byte_order_mark) else input).split('\n') {
-    invariant first_lines.size == tasks.size
+    invariant names.size == tasks.size
 
     number += 1
     (content, comment) = line.cut('#')
@@ -74,13 +75,15 @@ pub fn parse(input: [u8]) -> TaskList {
       fail Invalid.line(number, problem)
     }
 
-    if first_lines.get(name) is some(first) { fail Invalid.line(number, :repeated_name(first)) }
-    first_lines[name] = number
+    key = as_seen(name)
+    if first_lines.get(key) is some(first) { fail Invalid.line(number, :repeated_name(first)) }
+    first_lines[key] = number
+    names.push(name)
     tasks.push(task)
   }
 
   if tasks.is_empty() { fail Invalid.no_tasks }
-  TaskList { tasks, names: first_lines.keys() }
+  TaskList { tasks, names }
 }
 
 // An editor may show what follows the break as a line of its own, so it could be a task.
@@ -93,7 +96,9 @@ fn has_line_break(comment: [u8]) -> Bool {
 fn parse_task(fields: [[u8]], id: Size) -> (Text, Task) {
   [name, period, deadline, cost, stack] = fields else fail Problem.not_five_fields
   text = name.utf8() else fail Problem.unprintable_name
-  if text.char_list().any(c => c.is_unsafe_to_print()) { fail Problem.unprintable_name }
+  if text.char_list().any(c => c.is_unsafe_to_print() or c.is_space()) or as_seen(text).is_empty() {
+    fail Problem.unprintable_name
+  }
 
   task = Task {
     id,
@@ -104,6 +109,16 @@ fn parse_task(fields: [[u8]], id: Size) -> (Text, Task) {
   }
 
   (text, task)
+}
+
+// Returns the name without its invisible characters, and with one spelling for each accent.
+fn as_seen(name: Str) -> Text {
+  var visible = ""
+  for c in name.chars {
+    if not unicode.is_default_ignorable(c) { visible.push_char(c) }
+  }
+
+  unicode.nfc(visible)
 }
 
 fn parse_ticks(field: [u8]) -> Ticks? { Ticks.of(try field.parse_digits(10)) }
