@@ -1,5 +1,6 @@
 // These tests run the real main on a simulated machine.
 import server/scenarios { CommandResult, run_command, start_command }
+import ./helpers { listing, plenty_of_steps, random_tasks }
 
 const three_tasks = "fast 70 50 20 100\nmedium 80 80 20 200\nslow 200 100 35 400\n"
 
@@ -85,6 +86,24 @@ test "impossible tasks exit with 1, and say why" with scenarios {
     expect run_command("", input: "a 99 5 3 0\nb 99 99 1 0\nc 99 5 3 0")
       == refusal(1, "{since} none of these can be below all the others: a, c")
   })
+}
+
+// The search is the judge, since it's proved to say that only if no setting would do.
+test "the tasks that the reason names are impossible even without the others" {
+  var sizes = Set<Int>()
+  for seed in 0..2000 {
+    list = task_list.parse(listing(random_tasks(seed, 2 + seed % 5)))
+    _ = find_plan(list, plenty_of_steps) catch Impossible(reason) {
+      if reason is :overloaded { continue }
+      words = why_impossible(list, reason).replace(",", "").words().map(word => "{word}")
+      named = list.tasks.filter(task => words.has(list.name(task)))
+      expect find_plan(task_list.parse(listing(named)), plenty_of_steps) fails Impossible(_)
+      sizes.add(named.size)
+      continue
+    }
+  }
+
+  expect sizes.keys().sorted() == [2, 3, 4, 5, 6]
 }
 
 test "an analysis that can't finish exits with 4" with scenarios {
