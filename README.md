@@ -56,9 +56,9 @@ These hold for any number of tasks. A setting *works* if each task has its own p
 - The stack requirement is the exact sum of the frames in the heaviest chain, the thresholds allow that chain, and they allow none that's heavier.
 - Raising any thresholds, with the same priorities, never increases the requirement.
 - The simulated kernel's stack never exceeds the requirement, whatever is released and whenever.
-- No sum of times overflows in the search or the analysis.
+- The search and the analysis always end, and no sum of times overflows in them.
 
-The proofs begin with the tasks as they were read, and stop at the plan that's handed to the report. They don't say that there's an answer: the analysis may give up, and that the search ends is only argued, at the top of src/search.stet.
+The proofs begin with the tasks as they were read, and stop at the plan that's handed to the report. They don't say that there's an answer, since the analysis may give up, or how long it takes.
 
 ## What's checked on every run
 The program panics if one of these fails.

@@ -81,6 +81,7 @@ pub fn response_time(task: Task, rivals: Rivals, max_steps: Size) -> Int? fails 
 
   // No sum overflows.
   claim never panics
+  claim terminates
   claim if succeeds and result is some(response) {
     response <= task.deadline and responds_within(task, rivals, response)
   }
@@ -96,6 +97,7 @@ pub fn response_time(task: Task, rivals: Rivals, max_steps: Size) -> Int? fails 
 
   var steps_left = max_steps, worst = 0, job = 0, previous_finish = 0
   loop {
+    decreases max_busy_ticks + 1 - job
     invariant 0 <= job and 0 <= previous_finish and worst <= task.deadline
     invariant every earlier in 0..job { job_responds_within(task, rivals, earlier, worst) }
     invariant is_in_busy_period(task, rivals, job)

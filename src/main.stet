@@ -72,6 +72,7 @@ fn find_plan(list: TaskList, max_steps: Size) -> Plan {
   // No sum of times overflows, and the check never refuses what the search chose. The two functions
   // that are left out add up stack sizes and count pairs, which fit for up to 2^31 tasks.
   claim never panics except [chain.heaviest, search.Search.add_preemptors]
+  claim terminates
 
   // The tasks are only called impossible if no setting would do.
   claim if fails Impossible(_) { not solution.has_solution(list.tasks) }

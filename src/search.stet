@@ -18,8 +18,8 @@
 //
 // So any chain of the result is also a chain of every other working setting, and the result needs
 // the least stack, whatever the sizes are. That's why nothing here looks at them.
-// proofs/forced.stet proves this argument.
-part proofs/search, proofs/forced, proofs/fitting, proofs/ties
+// proofs/forced.stet proves this argument, and proofs/ending.stet that the rounds end.
+part proofs/search, proofs/forced, proofs/fitting, proofs/ties, proofs/ending
 
 import bitset { BitSet }
 import ./analysis { Rivals, has_no_repeats, is_subset, is_sustainable, responds_within, work }
@@ -62,6 +62,7 @@ pub fn fewest_preemptions(tasks: [Task], max_steps: Size) -> Settings {
 
   claim if succeeds { breaks_ties(tasks, result.tasks, result.thresholds) }
   claim if succeeds { is_sustainable(result.tasks) }
+  claim terminates
 
   if load.is_overloaded(tasks) {
     proof overload_has_no_solution(tasks)
@@ -72,10 +73,14 @@ pub fn fewest_preemptions(tasks: [Task], max_steps: Size) -> Settings {
   proof order_is_ignored(tasks, by_deadline)
   var search = Search { preemptors: List.filled(tasks.size, BitSet.new()), max_steps }
   loop {
+    decreases unknown_pairs(search.preemptors, by_deadline)
+
     known = search.preemptions
+    spec earlier = search.preemptors
     settings = search.round(by_deadline)
     proof known_preemptions_are_needed(tasks, by_deadline, settings, search.preemptors)
     if search.preemptions == known { return settings }
+    proof fewer_pairs_are_unknown(search.preemptors, earlier, by_deadline)
   }
 }
 
@@ -92,10 +97,15 @@ fn Search.round(edit self, by_deadline: [Task]) -> Settings {
   claim if succeeds { are_all_known(@preemptors, result.tasks, result.thresholds) }
   claim if succeeds { breaks_ties(by_deadline, result.tasks, result.thresholds) }
   claim if succeeds and @preemptions == old @preemptions { meets_deadlines(result) }
+  claim knows_all_of(@preemptors, old @preemptors)
+  claim @preemptions == old @preemptions or has_new_pair(@preemptors, old @preemptors, by_deadline)
+  claim terminates
 
   var unplaced = copy by_deadline, tasks = List<Task>(), thresholds = List<Size>()
   var blockers = Heap<Blocker>()
   while not unplaced.is_empty() {
+    decreases 2 * unplaced.size + blockers.items().size
+
     // No task is lost, and the heap holds those whose thresholds are rising.
     invariant is_permutation(tasks + unplaced, by_deadline) and is_by_deadline(unplaced)
     invariant is_partial(tasks, thresholds, by_deadline.size)
@@ -111,6 +121,8 @@ fn Search.round(edit self, by_deadline: [Task]) -> Settings {
     invariant placed_will_fit(by_deadline, old @preemptors, tasks, thresholds)
     invariant knows_all_of(@preemptors, old @preemptors) and @preemptions >= old @preemptions
     invariant @preemptions > old @preemptions or knows_all_of(old @preemptors, @preemptors)
+    invariant @preemptions == old @preemptions
+      or has_new_pair(@preemptors, old @preemptors, by_deadline)
 
     proof parts_are_apart(by_deadline, tasks, unplaced)
     proof rest_is_sustainable(by_deadline, tasks, unplaced)
@@ -153,6 +165,9 @@ fn Search.add_preemptors(edit self, started: Task, rivals: [Task]) {
   claim @preemptors.size == old @preemptors.size
   claim @preemptions >= old @preemptions
   claim @preemptions > old @preemptions or knows_all_of(old @preemptors, @preemptors)
+  claim @preemptions == old @preemptions
+    or any task in rivals { not is_known(old @preemptors, task.id, started.id) }
+  claim terminates
   claim every rival: Size, id: Size {
     is_known(@preemptors, rival, id)
       == (is_known(old @preemptors, rival, id)
