@@ -41,7 +41,9 @@ fn main() -> u8 {
   }
 
   claim before report_failure(failure, _) {
-    if failure is :impossible { find_plan failed Impossible(_) }
+    if failure is :impossible {
+      last task_list.parse returned parsed and find_plan(parsed, _) failed Impossible(_)
+    }
   }
 
   options = cli.read<Options>("thresholds") catch e { return cli.report(e) }
