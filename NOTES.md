@@ -1,8 +1,9 @@
 # Notes
 
 ## Open questions about the spec
-- **May two tasks share a priority?** SPEC.md doesn't say. Here each task gets its own, since kernels differ in how they order equals.
+- **May two tasks share a priority?** SPEC.md doesn't say. Here each task gets its own, since kernels differ in how they order equals. Rules 6 and 7 are only about such settings, and that can matter: `a 4 5 1 0`, `b 4 5 1 0` and `c 7 5 3 0` are called impossible, though they'd meet their deadlines on one priority, run in the order of their releases.
 - **Where do interrupt handlers and context switches go?** SPEC.md lists only tasks. So a task's cost and stack size have to include its context switch, and the requirement has no allowance for interrupts.
+- **Is it acceptable to give no answer when a busy period has many millions of jobs?** Here the search gives up at the first such task that it tries, even if a quicker argument would settle the list. At exactly 100% load, `a 1004 1004 251 0`, `b 4036 4036 1009 0`, `c 10012 10012 2503 0` and `d 40028 40028 10007 0` get no answer in 10^10 steps, though every setting makes some task's first job late. At 12% load, `log 1000 1000000000000 100 64` and `update 3600000000000 999999999999 60000000000 64` need a larger `--max-steps`. The alternative is a second analysis, by bounds, for such lists.
 
 ## Rules that must always hold
 1. No task misses its deadline under the printed settings, even when a lower task has just started and blocks it.

@@ -43,7 +43,7 @@ The kernel runs the heaviest chain, each task's worst case, and then some random
 | `--max-jobs N` | 1000000 | Cuts a simulated run short after this many jobs. The report says how many were cut |
 | `--max-steps N` | 100000000 | Gives up if analyzing one task takes more steps, which needs a busy period of many millions of jobs |
 
-It exits with 0 if it found settings, 1 if none meets every deadline, 2 for bad input, 3 if its output was lost, and 4 if the analysis gave up. A meter's tasks take milliseconds, a thousand take seconds, and ten thousand about a minute, nearly all of it in the simulation.
+It exits with 0 if it found settings, 1 if none meets every deadline, 2 for bad input, 3 if its output was lost, 4 if the analysis gave up, and 141 if its pipe was closed. Nearly all of its time goes to the simulation, so that depends on how many jobs are run. A meter's tasks take milliseconds, and a thousand take seconds. If the periods span eight orders of magnitude, 14 tasks take seconds, and a thousand half a minute.
 
 ## What's proved
 These hold for any number of tasks. A setting *works* if each task has its own priority, and the busy-period inequalities in src/analysis.stet have a solution, in 64-bit times, that puts every job within its deadline.
@@ -70,4 +70,5 @@ The program panics if one of these fails.
 - **That it gives an answer.** For 12 to 40 tasks that are known to have a working setting, it finds one that the model accepts.
 - **The kernel.** It agrees with a model of its own, and reaches exactly the analysis's responses and stack requirement, also with times up to 10^15 and a busy period of nearly 10^18.
 - **The report.** Each column and count is compared with the model's, on lists of 1 to 16 tasks with no random runs.
-- **Reading the list, and the reason that's given when tasks are impossible.**
+- **Reading the list.** Drawn lists are read in full or refused, with each kind of line ending. Every Unicode character is tried in a name.
+- **The reason that's given when tasks are impossible.** On lists of two to six, the tasks that it names are impossible even without the others.

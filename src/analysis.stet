@@ -17,7 +17,8 @@ pub data Rivals {
   waiting: Size,   // how many of those, from the front, have to wait once it has started
 } where waiting <= higher.size
 
-// At or very near full load, a busy period can last for ages, and then there's no answer.
+// A busy period can have too many jobs to follow, and then there's no answer. That happens at or
+// very near full load, or if one task's cost spans millions of another's periods.
 pub type GaveUp = too_many_steps | too_long
 
 // The cost of all the jobs that these tasks can release before `time`.
