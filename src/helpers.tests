@@ -1,5 +1,5 @@
 import random
-import ./task_list { Task }
+import ./task_list { Level, Task }
 
 pub const plenty_of_steps = 1_000_000
 
@@ -9,6 +9,11 @@ pub fn tasks_of(rows: [(Int, Int, Int, Int)]) -> List<Task> {
     (period, deadline, cost, stack) = rows[id]
     Task { id, period, deadline, cost, stack }
   })
+}
+
+// Returns the tasks with these levels, so that those that get one are handlers.
+pub fn with_levels(tasks: [Task], levels: [Level?]) -> List<Task> {
+  List.filled_by(tasks.size, index => Task { ..tasks[index], level: levels[index] })
 }
 
 // Returns the tasks as the command reads them, with the names t0, t1 and so on.

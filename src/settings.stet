@@ -13,6 +13,14 @@ pub fn Settings.can_preempt(self, rival: Int, started: Int) -> Bool {
   rival > @thresholds[started]
 }
 
+// Returns these settings with `upper` on top. No threshold here reaches any of upper's priorities.
+pub fn Settings.below(self, upper: Settings) -> Settings {
+  Settings {
+    tasks: @tasks + upper.tasks,
+    thresholds: @thresholds + upper.thresholds.map(threshold => Size(@tasks.size + threshold)),
+  }
+}
+
 // Returns the priority of the longest lower task that this one can't preempt, if there's any.
 pub fn Settings.blocker(self, priority: Size) -> Size? {
   require priority < @tasks.size

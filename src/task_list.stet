@@ -8,12 +8,24 @@ import unicode
 // up a thousand such times in 64 bits.
 pub const max_ticks = 1_000_000_000_000_000
 const max_stack_bytes = 4_294_967_295
+const max_level = 255
 
 pub type Ticks = Int where 1 <= it <= max_ticks
 pub type StackBytes = Int where 0 <= it <= max_stack_bytes
+pub type Level = Int where 0 <= it <= max_level
 
 // A task holds no name, so that the search can copy it cheaply. `id` is its position in the list.
-pub data Task { id: Size, period: Ticks, deadline: Ticks, cost: Ticks, stack: StackBytes }
+// An interrupt handler is a Task that has a level.
+pub data Task {
+  id: Size,
+  period: Ticks,
+  deadline: Ticks,
+  cost: Ticks,
+  stack: StackBytes,
+  level: Level? = none,
+}
+
+pub fn Task.is_handler(self) -> Bool { @level is not none }
 
 pub type TaskList { pub readonly tasks: List<Task>, names: List<Text> }
   claim every id, task in @tasks { task.id == id }

@@ -13,7 +13,7 @@ test "comments, blank lines, tabs and Windows line endings are allowed" {
 
 test "any task reads back as it was written" (task: Task) {
   list = parse("a {task.period} {task.deadline} {task.cost} {task.stack}")
-  expect list.tasks == [Task { ..task, id: 0 }]
+  expect list.tasks == [Task { ..task, id: 0, level: none }]
 }
 
 data Line { task: Task?, comment: Text? }
@@ -54,7 +54,9 @@ test "however a line ends, every listed task is read, or else the list is refuse
   var input = "", listed = List<(Text, Task)>()
   for index, line in lines {
     input.add(written(line, "t{index}") + if index == position { ending } else { "\n" })
-    if line.task is some(task) { listed.push(("t{index}", Task { ..task, id: listed.size })) }
+    if line.task is some(task) {
+      listed.push(("t{index}", Task { ..task, id: listed.size, level: none }))
+    }
   }
 
   list = parse(input) catch _ {
