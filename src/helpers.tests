@@ -54,3 +54,14 @@ pub fn random_tasks(seed: Int, count: Size) -> List<Task> {
     Task { id, period, deadline, cost, stack: rng.below(100) }
   })
 }
+
+// Makes handlers of `count` of the tasks, on few enough levels that they often share one. They're
+// the ones with the shortest deadlines, or else few lists would have a solution.
+pub fn with_handlers(seed: Int, tasks: [Task], count: Size) -> List<Task> {
+  var rng = random.new(seed), mixed = copy tasks
+  for task in tasks.sorted_by(task => task.deadline)[..count] {
+    mixed[task.id].level = Level([0, 1, 255][rng.below(3)])
+  }
+
+  mixed
+}

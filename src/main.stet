@@ -9,7 +9,7 @@ import ./report
 import ./search { Impossible }
 import ./simulation { Effort }
 import ./solution
-import ./task_list { TaskList }
+import ./task_list { Task, TaskList }
 
 // Assigns priorities and preemption thresholds so that tasks fit in the smallest shared stack.
 // Each line of FILE, or of standard input, is: name period deadline cost stack
@@ -96,14 +96,18 @@ fn why_impossible(list: TaskList, reason: Impossible) -> Text {
     :overloaded => {
       "the processor's load is over 100% (about {load.percent(list.tasks).to_fixed(1)}%)"
     }
-    :none_can_be_lowest([task]) => "{list.name(task)} costs more than its deadline"
-    :none_can_be_lowest(tasks) => {
-      "none of these can be below all the others: {tasks.map(task => list.name(task)).join(", ")}"
+    :late_handlers(late) => "these handlers can be late: {names(list, late)}"
+    :none_can_be_lowest([task]) if task.cost > task.deadline => {
+      "{list.name(task)} costs more than its deadline"
     }
+    :none_can_be_lowest([task]) => "{list.name(task)} is late with only the handlers above it"
+    :none_can_be_lowest(tasks) => "none of these can be below all the others: {names(list, tasks)}"
   }
 
   "no setting meets every deadline, since {cause}"
 }
+
+fn names(list: TaskList, tasks: [Task]) -> Text { tasks.map(task => list.name(task)).join(", ") }
 
 fn why_undecided(reason: GaveUp) -> Text {
   cause = match reason {

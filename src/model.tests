@@ -2,7 +2,7 @@
 // nothing in the program.
 import random
 import ./settings { Settings }
-import ./task_list { Task, max_ticks }
+import ./task_list { Level, Task, max_ticks }
 
 pub data Run { slowest: Int, jobs: Int }
 
@@ -52,6 +52,29 @@ pub fn worst_case(settings: Settings, priority: Size) -> Run? {
   }
 }
 
+// A handler preempts any task, and any handler of a lower level.
+pub fn interrupts(rival: Task, started: Task) -> Bool {
+  level = rival.level else return false
+  if started.level is some(other) { level > other } else { true }
+}
+
+// Whether the settings make each handler run as its level says, and as it's listed on that level.
+pub fn obeys_levels(settings: Settings) -> Bool {
+  for low, lower in settings.tasks {
+    for high in low + 1..settings.tasks.size {
+      higher = settings.tasks[high]
+      if lower.level is none and higher.level is none { continue }
+
+      goes_first =
+        interrupts(higher, lower) or (higher.level == lower.level and higher.id < lower.id)
+      can_preempt = high > settings.thresholds[low]
+      if not goes_first or can_preempt != interrupts(higher, lower) { return false }
+    }
+  }
+
+  true
+}
+
 pub fn is_on_time(settings: Settings) -> Bool {
   for priority in reverse 0..settings.tasks.size {
     if worst_case(settings, priority) is none { return false }
@@ -61,17 +84,26 @@ pub fn is_on_time(settings: Settings) -> Bool {
 }
 
 // Draws any priorities and thresholds, and then deadlines that they only just meet. So the tasks
-// have a solution, though few settings are one. Their ids are in no order.
-pub fn planted(seed: Int, count: Size) -> Settings {
+// have a solution, though few settings are one. Their ids are in no order. Of the `count`, the
+// highest `handlers` are handlers.
+pub fn planted(seed: Int, count: Size, handlers: Size = 0) -> Settings {
   var rng = random.new(seed), ids = List.filled_by(count, id => id)
   rng.shuffle(edit ids)
-  tasks = ids.map(id => {
+  var tasks = ids.map(id => {
     period = rng.between(2 * count, [4, 12, 40][rng.below(3)] * count)
     cost = rng.between(1, (period - 1) / count)  // This keeps the load under 100%.
     Task { id, period, deadline: max_ticks, cost, stack: 8 * rng.below(20) }
   })
 
-  thresholds = List.filled_by(count, priority => Size(rng.between(priority, count - 1)))
+  first_handler = count - handlers
+  for edit handler in tasks[first_handler..] { handler.level = Level(85 * rng.below(4)) }
+  tasks[first_handler..].sort_by(handler => (handler.level else panic("it has one"), -handler.id))
+
+  thresholds = List.filled_by(count, priority => {
+    if priority < first_handler { return Size(rng.between(priority, first_handler - 1)) }
+    Size(tasks.count(other => not interrupts(other, tasks[priority])) - 1)
+  })
+
   var settings = Settings { tasks, thresholds }
   for priority in 0..count {
     run = worst_case(settings, priority) else panic("its deadline is far off")

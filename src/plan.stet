@@ -3,6 +3,7 @@
 import ./analysis { Rivals, is_sustainable, responds_within }
 import ./chain { Chain }
 import ./settings { Settings }
+import ./task_list { Task }
 
 pub type Plan {
   pub readonly settings: Settings,
@@ -57,6 +58,20 @@ pub fn check(take settings: Settings, max_steps: Size) -> Plan? {
 
   heaviest = chain.heaviest(settings)
   Plan { settings, responses, heaviest }
+}
+
+// Returns every task that can miss its deadline, highest priority first.
+pub fn late_tasks(settings: Settings, max_steps: Size) -> List<Task> {
+  proved require is_sustainable(settings.tasks)
+
+  var late = List<Task>()
+  for priority, task in reverse settings.tasks {
+    if analysis.response_time(task, rivals_of(settings, priority), max_steps) is none {
+      late.push(task)
+    }
+  }
+
+  late
 }
 
 pub fn rivals_of(settings: Settings, priority: Size) -> Rivals {

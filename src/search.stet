@@ -19,11 +19,15 @@
 // So any chain of the result is also a chain of every other working setting, and the result needs
 // the least stack, whatever the sizes are. That's why nothing here looks at them.
 // proofs/forced.stet proves this argument, and proofs/ending.stet that the rounds end.
+//
+// Handlers leave nothing to choose. No task can delay them, so they're checked first, by
+// themselves. After that they're just more rivals, which preempt whichever task is tried.
 part proofs/search, proofs/forced, proofs/fitting, proofs/ties, proofs/ending
 
 import bitset { BitSet }
 import ./analysis { Rivals, has_no_repeats, is_subset, is_sustainable, responds_within, work }
 import ./chain { most_bytes }
+import ./handlers
 import ./load
 import ./plan { meets_deadline, meets_deadlines, rivals_of }
 import ./settings { Settings }
@@ -36,9 +40,11 @@ import ./task_list { Task }
 // Why no setting meets every deadline.
 pub type Impossible =
   | overloaded
+  | late_handlers(List<Task>)       // the most urgent is first
   | none_can_be_lowest(List<Task>)  // whichever of these is below the others, a deadline is missed
 
 type Search {
+  ranked_handlers: Settings,
   preemptors: List<BitSet>,  // for each task's id, the ids of those that are known to preempt it
   preemptions: Int = 0,      // the sum of those sets' sizes
   max_steps: Size,
@@ -69,9 +75,15 @@ pub fn fewest_preemptions(tasks: [Task], max_steps: Size) -> Settings {
     fail Impossible.overloaded
   }
 
-  by_deadline = tasks.sorted_by(task => (task.deadline, task.id))
+  ranked_handlers = handlers.rank(tasks.filter(task => task.is_handler()))
+  late = plan.late_tasks(ranked_handlers, max_steps)
+  if not late.is_empty() { fail Impossible.late_handlers(late) }
+
+  by_deadline =
+    tasks.filter(task => not task.is_handler()).sorted_by(task => (task.deadline, task.id))
   proof order_is_ignored(tasks, by_deadline)
-  var search = Search { preemptors: List.filled(tasks.size, BitSet.new()), max_steps }
+  preemptors = List.filled(tasks.size, BitSet.new())
+  var search = Search { ranked_handlers, preemptors, max_steps }
   loop {
     decreases unknown_pairs(search.preemptors, by_deadline)
 
@@ -158,7 +170,7 @@ fn Search.round(edit self, by_deadline: [Task]) -> Settings {
     }
   }
 
-  Settings { tasks, thresholds }
+  Settings { tasks, thresholds }.below(@ranked_handlers)
 }
 
 fn Search.add_preemptors(edit self, started: Task, rivals: [Task]) {
@@ -203,8 +215,10 @@ fn Search.find_lowest(self, unplaced: [Task], blocking: Size) -> Size? {
     }
   }
 
-  // Whichever is lowest has to wait for at least one job of each of the others.
-  least_response = blocking + analysis.released_work(unplaced, 1)
+  // Whichever is lowest has to wait for at least one job of each of the others, and each handler.
+  least_response = blocking
+    + analysis.released_work(unplaced, 1)
+    + analysis.released_work(@ranked_handlers.tasks, 1)
 
   var higher = List<Task>()
   for index, task in reverse unplaced {
@@ -234,6 +248,7 @@ fn Search.find_lowest(self, unplaced: [Task], blocking: Size) -> Size? {
       if preemptors.has(rival.id) { higher.push(rival) }
     }
 
+    higher.extend(@ranked_handlers.tasks)
     proof rivals_are_sustainable(unplaced, index, preemptors)
     rivals = Rivals { blocking, higher, waiting }
     if analysis.response_time(task, rivals, @max_steps) is not none { return index }

@@ -1,5 +1,8 @@
 import ./chain
-import ./helpers { all_thresholds, classic_tasks, plenty_of_steps, random_tasks, tasks_of }
+import ./helpers {
+  all_thresholds, classic_tasks, plenty_of_steps, random_tasks, tasks_of, with_handlers,
+  with_levels,
+}
 import ./model
 import ./plan
 
@@ -38,6 +41,33 @@ test "it names just the tasks that are in each other's way" {
   expect fewest_preemptions(tasks, plenty_of_steps) fails :none_can_be_lowest([_, _])
 }
 
+test "a handler's time can force a preemption that the tasks alone don't need" {
+  tasks = tasks_of([(100, 50, 20, 100), (200, 200, 28, 400), (25, 25, 2, 32)])
+  expect fewest_preemptions(tasks[..2], plenty_of_steps).thresholds == [1, 1]
+  expect fewest_preemptions(with_levels(tasks, [none, none, 0]), plenty_of_steps).thresholds
+    == [0, 1, 2]
+}
+
+test "it names every late handler, most urgent first, and no task" {
+  rows = [(99, 1, 2, 0), (99, 7, 2, 0), (99, 1, 2, 0), (99, 7, 2, 0), (99, 8, 2, 0)]
+  tasks = with_levels(tasks_of(rows), [none, 1, 2, 1, 1])
+
+  // On level 1 the responses are 6, 8 and 8, of which 2 is blocking for all but the last.
+  expect fewest_preemptions(tasks, plenty_of_steps) fails :late_handlers([
+    Task { id: 2, .. },
+    Task { id: 3, .. },
+  ])
+
+  var longer = tasks
+  longer[4].cost = 4
+  expect fewest_preemptions(longer, plenty_of_steps) fails :late_handlers([
+    Task { id: 2, .. },
+    Task { id: 1, .. },
+    Task { id: 3, .. },
+    Task { id: 4, .. },
+  ])
+}
+
 fn all_orders(tasks: [Task]) -> List<List<Task>> {
   if tasks.is_empty() { return [[]] }
   tasks.flat_map(first => {
@@ -45,14 +75,16 @@ fn all_orders(tasks: [Task]) -> List<List<Task>> {
   })
 }
 
-// Tries every order of priorities with every choice of thresholds. The model is the judge, and the
-// analysis has to agree with it.
+// Tries every order of priorities with every choice of thresholds that leaves the handlers as
+// they're listed. The model is the judge, and the analysis has to agree with it.
 fn all_working_settings(tasks: [Task]) -> List<Settings> {
   is_overloaded = load.is_overloaded(tasks)
   var working = List<Settings>()
   for order in all_orders(tasks) {
     for thresholds in all_thresholds(tasks.size) {
       settings = Settings { tasks: order, thresholds }
+      if not model.obeys_levels(settings) { continue }
+
       works = model.is_on_time(settings)
       expect works == (not is_overloaded and plan.check(settings, plenty_of_steps) is not none)
       if works { working.push(settings) }
@@ -78,7 +110,7 @@ fn tie_order(settings: Settings) -> List<(Int, Int)> {
   settings.tasks.map(task => (Int(task.deadline), Int(task.id)))
 }
 
-// Returns how many preemptions are needed, or none if the tasks are impossible.
+// Returns how many preemptions are needed among the tasks, or none if they're impossible.
 fn expect_best(tasks: [Task]) -> Int? {
   found = fewest_preemptions(tasks, plenty_of_steps) catch e {
     expect e is Impossible(_)
@@ -94,7 +126,7 @@ fn expect_best(tasks: [Task]) -> Int? {
     if preemptions(other) == preemptions(found) { expect tie_order(other) <= tie_order(found) }
   }
 
-  preemptions(found).size
+  preemptions(found).count(((rival, _)) => tasks[rival].level is none)
 }
 
 test "it agrees with trying every setting of four tasks" {
@@ -109,6 +141,16 @@ test "it agrees with trying every setting of four tasks" {
 test "it agrees with trying every setting of five tasks" {
   set_time_limit(120s)
   for seed in 0..30 { _ = expect_best(random_tasks(seed, 5)) }
+}
+
+test "it agrees with trying every setting of two to four tasks under one to three handlers" {
+  set_time_limit(120s)
+  outcomes = List.filled_by(300, seed => {
+    expect_best(with_handlers(seed, random_tasks(seed, 5), 1 + seed % 3))
+  })
+
+  expect outcomes.count(needed => needed is none) > 30
+  expect outcomes.count(needed => needed is some(n) and n > 0) > 30
 }
 
 test "what it finds for more tasks passes the analysis, and no threshold could be higher" (
@@ -131,9 +173,9 @@ test "for a meter's worth of tasks, it does at least as well as a setting that's
   seed: u32,
   count: MeterSize,
 ) {
-  known = model.planted(seed, count)
+  known = model.planted(seed, count, handlers: each(0, 1, 8))
   found = fewest_preemptions(known.tasks, plenty_of_steps)
-  expect model.is_on_time(found)
+  expect model.is_on_time(found) and model.obeys_levels(found)
   expect preemptions(known).has_all(preemptions(found))
   expect chain.heaviest(found).bytes <= chain.heaviest(known).bytes
 }
