@@ -16,10 +16,14 @@ pub fn with_levels(tasks: [Task], levels: [Level?]) -> List<Task> {
   List.filled_by(tasks.size, index => Task { ..tasks[index], level: levels[index] })
 }
 
-// Returns the tasks as the command reads them, with the names t0, t1 and so on.
-pub fn listing(tasks: [Task]) -> Text {
-  tasks.map(task => "t{task.id} {task.period} {task.deadline} {task.cost} {task.stack}").join("\n")
+// Returns the task's line in a list.
+pub fn line_of(name: Str, task: Task) -> Text {
+  irq = if task.level is some(level) { " irq={level}" } else { "" }
+  "{name} {task.period} {task.deadline} {task.cost} {task.stack}{irq}"
 }
+
+// Returns the tasks as the command reads them, with the names t0, t1 and so on.
+pub fn listing(tasks: [Task]) -> Text { tasks.map(task => line_of("t{task.id}", task)).join("\n") }
 
 // Wang and Saksena's example, lowest priority first. It meets its deadlines with the thresholds
 // 1, 2 and 2, but neither with full preemption nor with none.

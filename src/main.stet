@@ -13,6 +13,7 @@ import ./task_list { Task, TaskList }
 
 // Assigns priorities and preemption thresholds so that tasks fit in the smallest shared stack.
 // Each line of FILE, or of standard input, is: name period deadline cost stack
+// An interrupt handler's line ends with irq=LEVEL, from 0 to 255, and larger is more urgent.
 data Options {
   file: cli.FileOrDash?,
   runs: Size = 100,                // how many random runs to simulate, besides the worst cases

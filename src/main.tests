@@ -1,6 +1,6 @@
 // These tests run the real main on a simulated machine.
 import server/scenarios { CommandResult, run_command, start_command }
-import ./helpers { listing, plenty_of_steps, random_tasks }
+import ./helpers { listing, plenty_of_steps, random_tasks, with_handlers }
 
 const three_tasks = "fast 70 50 20 100\nmedium 80 80 20 200\nslow 200 100 35 400\n"
 
@@ -68,6 +68,15 @@ test "bad input exits with 2" with scenarios {
   })
 }
 
+test "a bad level, or a list of only handlers, exits with 2" with scenarios {
+  with_tool(() => {
+    form = "only irq=LEVEL can follow the stack size, where LEVEL is a whole number from 0 to 255"
+    expect run_command("", input: "job 100 100 10 100\nadc 50 50 3 32 irq=256\n")
+      == refusal(2, "line 2: {form}")
+    expect run_command("", input: "adc 50 50 3 32 irq=0\n") == refusal(2, "no tasks are listed")
+  })
+}
+
 test "a comment that ends in a bare CR doesn't hide the next task" with scenarios {
   with_tool(() => {
     // Together these overload the processor, and the first alone doesn't.
@@ -88,6 +97,30 @@ test "impossible tasks exit with 1, and say why" with scenarios {
   })
 }
 
+test "with handlers, the load is blamed first, then late handlers, and then tasks" with scenarios {
+  with_tool(() => {
+    since = "no setting meets every deadline, since"
+    overloaded = refusal(1, "{since} the processor's load is over 100% (about 105.0%)")
+    expect run_command("", input: "job 10 10 6 100\nadc 20 20 9 32 irq=4\n") == overloaded
+    expect run_command("", input: "job 10 10 6 100\nadc 20 1 9 32 irq=4\n") == overloaded
+
+    blocked = "job 1000 1000 10 100\nadc 100 20 5 32 irq=1\nflash 1000 1000 16 64 irq=1\n"
+    expect run_command("", input: blocked) == refusal(1, "{since} these handlers can be late: adc")
+    expect run_command("", input: "job 9 1 2 0\na 9 1 1 0 irq=0\nb 9 1 1 0 irq=0\nc 9 1 2 0 irq=7")
+      == refusal(1, "{since} these handlers can be late: c, a, b")
+
+    adc = "adc 50 50 3 32 irq=0\n"
+    expect run_command("", input: "job 100 12 10 100\n{adc}")
+      == refusal(1, "{since} job is late with only the handlers above it")
+    expect run_command("", input: "job 100 10 10 100\n{adc}")
+      == refusal(1, "{since} job is late with only the handlers above it")
+    expect run_command("", input: "job 100 9 10 100\n{adc}")
+      == refusal(1, "{since} job costs more than its deadline")
+    expect run_command("", input: "a 99 8 3 0\n{adc}b 99 99 1 0\nc 99 8 3 0")
+      == refusal(1, "{since} none of these can be below all the others: a, c")
+  })
+}
+
 // The search is the judge, since it's proved to say that only if no setting would do.
 test "the tasks that the reason names are impossible even without the others" {
   var sizes = Set<Int>()
@@ -104,6 +137,35 @@ test "the tasks that the reason names are impossible even without the others" {
   }
 
   expect sizes.keys().sorted() == [2, 3, 4, 5, 6]
+}
+
+test "the tasks that are blamed under handlers are impossible with just those handlers" {
+  var sizes = Set<Int>()
+  for seed in 0..2000 {
+    list = task_list.parse(listing(with_handlers(seed, random_tasks(seed, 3 + seed % 4), 2)))
+    _ = find_plan(list, plenty_of_steps) catch Impossible(reason) {
+      if reason is not :none_can_be_lowest(_) { continue }
+      words = why_impossible(list, reason).replace(",", "").words().map(word => "{word}")
+      named = list.tasks.filter(task => words.has(list.name(task)))
+      expect named.all(task => not task.is_handler())
+
+      kept = named + list.tasks.filter(task => task.is_handler())
+      expect find_plan(task_list.parse(listing(kept)), plenty_of_steps) fails :none_can_be_lowest(_)
+      sizes.add(named.size)
+      continue
+    }
+  }
+
+  expect sizes.keys().sorted() == [1, 2, 3, 4]
+}
+
+test "the limit on steps applies to a handler" with scenarios {
+  with_tool(() => {
+    // The task is refused without an analysis, and rx has a hundred jobs in its busy period.
+    input = "job 9999 1 2 0\nrx 2 999 1 0 irq=1\ndma 9999 9999 100 0 irq=1"
+    expect run_command("--max-steps 1000", input: input).exit_code == 1
+    expect run_command("--max-steps 100", input: input).exit_code == 4
+  })
 }
 
 test "an analysis that can't finish exits with 4" with scenarios {

@@ -2,6 +2,7 @@
 //
 //     # name    period  deadline  cost  stack
 //     sample    250     250       40    128
+//     adc       250     250       20    96     irq=2
 import unicode
 
 // Times are in any one unit. This is 11 days in nanoseconds, and leaves the analysis room to add
@@ -40,6 +41,7 @@ pub type Problem =
   | repeated_name(first_line: Int)
   | bad_time(TimeColumn)
   | bad_stack
+  | bad_level
 
 pub type TimeColumn = period | deadline | cost
 pub type Invalid = no_tasks | line(number: Int, Problem)
@@ -53,6 +55,7 @@ Problem is Shown {
       :repeated_name(first_line) => "the name was already used on line {first_line}"
       :bad_time(column) => "the {column.name} must be a whole number from 1 to {max_ticks}"
       :bad_stack => "the stack size must be a whole number from 0 to {max_stack_bytes}"
+      :bad_level => "only irq=LEVEL can follow the stack size, where LEVEL is a whole number from 0 to {max_level}"
     }
   }
 }
@@ -94,7 +97,7 @@ pub fn parse(input: [u8]) -> TaskList {
     tasks.push(task)
   }
 
-  if tasks.is_empty() { fail Invalid.no_tasks }
+  if tasks.all(task => task.is_handler()) { fail Invalid.no_tasks }
   TaskList { tasks, names }
 }
 
@@ -106,7 +109,13 @@ fn has_line_break(comment: [u8]) -> Bool {
 }
 
 fn parse_task(fields: [[u8]], id: Size) -> (Text, Task) {
-  [name, period, deadline, cost, stack] = fields else fail Problem.not_five_fields
+  [name, period, deadline, cost, stack, ..] = fields else fail Problem.not_five_fields
+  level: Level? = match fields[5..] {
+    [] => none
+    [field] => parse_level(field) else fail Problem.bad_level
+    else => fail Problem.bad_level
+  }
+
   text = name.utf8() else fail Problem.unprintable_name
   if text.char_list().any(c => c.is_unsafe_to_print() or c.is_space()) or as_seen(text).is_empty() {
     fail Problem.unprintable_name
@@ -118,6 +127,7 @@ fn parse_task(fields: [[u8]], id: Size) -> (Text, Task) {
     deadline: parse_ticks(deadline) else fail Problem.bad_time(:deadline),
     cost: parse_ticks(cost) else fail Problem.bad_time(:cost),
     stack: parse_stack(stack) else fail Problem.bad_stack,
+    level,
   }
 
   (text, task)
@@ -136,3 +146,8 @@ fn as_seen(name: Str) -> Text {
 fn parse_ticks(field: [u8]) -> Ticks? { Ticks.of(try field.parse_digits(10)) }
 
 fn parse_stack(field: [u8]) -> StackBytes? { StackBytes.of(try field.parse_digits(10)) }
+
+fn parse_level(field: [u8]) -> Level? {
+  digits = try field.strip_prefix("irq=")
+  Level.of(try digits.parse_digits(10))
+}

@@ -1,4 +1,5 @@
 import unicode
+import ./helpers { line_of }
 
 test "comments, blank lines, tabs and Windows line endings are allowed" {
   list =
@@ -11,9 +12,34 @@ test "comments, blank lines, tabs and Windows line endings are allowed" {
   expect list.name(list.tasks[1]) == "mètre"
 }
 
-test "any task reads back as it was written" (task: Task) {
-  list = parse("a {task.period} {task.deadline} {task.cost} {task.stack}")
-  expect list.tasks == [Task { ..task, id: 0, level: none }]
+test "any task or handler reads back as it was written" (task: Task) {
+  list = parse("{line_of("a", task)}\nb 1 1 1 1")
+  expect list.tasks.size == 2 and list.tasks[0] == Task { ..task, id: 0 }
+}
+
+test "handlers and tasks may be mixed, but can't share a name, and there has to be a task" {
+  list = parse("a 1 1 1 1 irq=255#x\nb 1 1 1 1 # irq=1\nc 1 1 1 1\tirq=0\r\n")
+  expect list.tasks.map(task => task.level) == [255, none, 0]
+  expect parse("a 1 1 1 1 irq=1\na 1 1 1 1") fails :line(2, :repeated_name(1))
+  expect parse("a 1 1 1 1 irq=1\nb 1 1 1 1 irq=2") fails :no_tasks
+}
+
+test "nothing but one level can follow the stack size" {
+  bad = each(
+    "1",
+    "irq",
+    "irq=",
+    "irq=256",
+    "irq=-1",
+    "irq=+1",
+    "irq=1.0",
+    "IRQ=1",
+    "irq = 1",
+    "irq=1 irq=1",
+    "irq=1 x",
+    "irq=99999999999999999999",
+  )
+  expect parse("a 1 1 1 1\nb 1 1 1 1 {bad}") fails :line(2, :bad_level)
 }
 
 data Line { task: Task?, comment: Text? }
@@ -32,9 +58,7 @@ const line_endings: List<Text> = [
 
 fn written(line: Line, name: Str) -> Text {
   var text = ""
-  if line.task is some(task) {
-    text.add("{name} {task.period} {task.deadline} {task.cost} {task.stack}")
-  }
+  if line.task is some(task) { text.add(line_of(name, task)) }
 
   if line.comment is some(comment) {
     text.push('#')
@@ -54,13 +78,11 @@ test "however a line ends, every listed task is read, or else the list is refuse
   var input = "", listed = List<(Text, Task)>()
   for index, line in lines {
     input.add(written(line, "t{index}") + if index == position { ending } else { "\n" })
-    if line.task is some(task) {
-      listed.push(("t{index}", Task { ..task, id: listed.size, level: none }))
-    }
+    if line.task is some(task) { listed.push(("t{index}", Task { ..task, id: listed.size })) }
   }
 
   list = parse(input) catch _ {
-    expect listed.is_empty() or not ending.ends_with("\n")
+    expect listed.all(((_, task)) => task.level is not none) or not ending.ends_with("\n")
     return
   }
 
@@ -80,7 +102,8 @@ test "a time that's out of range is refused, and its column is named" {
 
 test "other mistakes are refused with their line's number" {
   expect parse("\na 1 1 1") fails :line(2, :not_five_fields)
-  expect parse("a 1 1 1 1 1") fails :line(1, :not_five_fields)
+  expect parse("a 1 1 1 1 1") fails :line(1, :bad_level)
+  expect parse("a 1 1 1 irq=1") fails :line(1, :bad_stack)
   expect parse("a 1 1 1 4294967296") fails :line(1, :bad_stack)
   expect parse("a 1 1 1 1\n#\na 2 2 2 2") fails :line(3, :repeated_name(1))
   expect parse(concat([[0xFF], " 1 1 1 1"])) fails :line(1, :unprintable_name)
@@ -110,7 +133,7 @@ test "a character makes a new name if it can be seen, however it's spelled, and 
 }
 
 test "damaged input is read or refused, and never crashes" (position: u8, new_byte: u8?) {
-  var input = copy "# tasks\na 10 10 2 64\nb 20 30 5 128 # slow\n".bytes
+  var input = copy "# tasks\na 10 10 2 64\nb 20 30 5 128 # slow\nc 9 9 1 8 irq=25\n".bytes
   index = Int(position) % input.size
   if new_byte is some(byte) { input[index] = byte } else { input.truncate(index) }
   list = parse(input) catch _ { return }
