@@ -19,7 +19,7 @@ data Options {
   runs: Size = 100,                // how many random runs to simulate, besides the worst cases
   seed: Int = 1,                   // chooses the random runs
   max_jobs: Limit = 1_000_000,     // cut a simulated run short after this many jobs
-  max_steps: Limit = 100_000_000,  // give up if analyzing one task takes more steps than this
+  max_steps: Limit = 100_000_000,  // give up if analyzing a task or handler takes more steps
 }
 
 type Limit = Int where 1 <= it <= 1 << 56

@@ -8,7 +8,7 @@ import ./task_list { TaskList }
 pub fn text(list: TaskList, plan: Plan, outcome: Outcome) -> Text {
   [
     summary(plan),
-    settings_table(list, plan, outcome),
+    settings_tables(list, plan, outcome),
     chain_table(list, plan),
     confirmation(outcome),
   ].join("\n")
@@ -16,8 +16,11 @@ pub fn text(list: TaskList, plan: Plan, outcome: Outcome) -> Text {
 
 fn summary(plan: Plan) -> Text {
   tasks = plan.settings.tasks
-  preemptions = plan.settings.thresholds.sum(threshold => tasks.size - 1 - threshold)
-  pairs = tasks.size * (tasks.size - 1) / 2
+
+  // The pairs leave out the handlers, which are above all the tasks.
+  count = tasks.count(task => not task.is_handler())
+  preemptions = plan.settings.thresholds[..count].sum(threshold => count - 1 - threshold)
+  pairs = count * (count - 1) / 2
 
   """
     Every deadline is met, at a processor load of {load.percent(tasks).to_fixed(1)}%.
@@ -28,22 +31,28 @@ fn summary(plan: Plan) -> Text {
     """
 }
 
-fn settings_table(list: TaskList, plan: Plan, outcome: Outcome) -> Text {
-  var rows: List<List<Text>> = [
-    ["task", "priority", "threshold", "blocking", "response", "simulated", "deadline"],
-  ]
+// Returns the handlers' table, if there are any, and then the tasks'.
+fn settings_tables(list: TaskList, plan: Plan, outcome: Outcome) -> Text {
+  time_headings: List<Text> = ["blocking", "response", "simulated", "deadline"]
+  var handler_rows: List<List<Text>> = [["handler", "level"] + time_headings]
+  var task_rows: List<List<Text>> = [["task", "priority", "threshold"] + time_headings]
   for priority, task in reverse plan.settings.tasks {
-    rows.push(row(list.name(task), [
-      priority,
-      plan.settings.thresholds[priority],
+    times: List<Int> = [
       plan.settings.blocking(priority),
       plan.responses[priority],
       outcome.responses[priority],
       task.deadline,
-    ]))
+    ]
+
+    if task.level is some(level) {
+      handler_rows.push(row(list.name(task), [level] + times))
+    } else {
+      task_rows.push(row(list.name(task), [priority, plan.settings.thresholds[priority]] + times))
+    }
   }
 
-  format(rows)
+  if handler_rows.size == 1 { return format(task_rows) }
+  "{format(handler_rows)}\n{format(task_rows)}"
 }
 
 fn chain_table(list: TaskList, plan: Plan) -> Text {

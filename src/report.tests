@@ -83,6 +83,68 @@ test "every column and count is what the model makes of the printed settings" (
   expect (percent - tasks.sum(task => F64(100 * task.cost) / F64(task.period))).abs() < 0.0501
 }
 
+type HandlerCount = Int where 1 <= it <= 8
+
+test "with handlers too, the tables, the chain and the counts are the model's" (
+  seed: u32,
+  count: TaskCount,
+  handler_count: HandlerCount,
+) {
+  known = model.planted(seed, count + handler_count, handler_count)
+  tasks = known.tasks.sorted_by(task => task.id)
+  list = task_list.parse(listing(tasks))
+  checked = try plan.check(search.fewest_preemptions(list.tasks, plenty_of_steps), plenty_of_steps)
+  effort = simulation.Effort { random_runs: 0, seed, max_jobs: 1_000_000 }
+  report = text(list, checked, simulation.confirm(checked, effort))
+
+  // The tasks' settings are as printed, and the handlers' are the model's own.
+  task_rows = rows_under(report, "priority  threshold").reversed()
+  printed = Settings {
+    tasks: task_rows.map(words => tasks[number(words[0][1..])]) + known.tasks[count..],
+    thresholds: task_rows.map(words => Size(number(words[2]))) + known.thresholds[count..],
+  }
+
+  expect printed == checked.settings and model.obeys_levels(printed)
+
+  rows = task_rows + rows_under(report, "handler  level").reversed()
+  expect rows.size == tasks.size
+
+  links = rows_under(report, "frame  total").map(words => tasks[number(words[0][1..])])
+  var jobs = links.size
+  for priority, task in printed.tasks {
+    run = try model.worst_case(printed, priority)
+    setting = if task.level is some(level) {
+      "{level}"
+    } else {
+      "{priority} {printed.thresholds[priority]}"
+    }
+
+    times = "{model.blocking(printed, priority)} {run.slowest} {run.slowest} {task.deadline}"
+    expect rows[priority].join(" ") == "t{task.id} {setting} {times}"
+    jobs += run.jobs
+  }
+
+  var expected_links = links.filter(link => link.level is none)
+  for level in 0..=255 {
+    rivals = tasks.filter(task => task.level == level and task.stack > 0)
+    if rivals.max_by(task => (task.stack, -task.id)) is some(heaviest) {
+      expected_links.push(heaviest)
+    }
+  }
+
+  expect links == expected_links
+  expect report.contains("Stack requirement: {links.sum(link => link.stack)} bytes\n")
+  expect report.contains("Deepest simulated stack: {links.sum(link => link.stack)} bytes\n")
+
+  preemptions = printed.thresholds[..count].sum(threshold => {
+    printed.tasks[threshold + 1..].count(rival => rival.level is none)
+  })
+
+  expect report.contains("can preempt the other: {preemptions} of {count * (count - 1) / 2}\n")
+  expect report.contains("Sum of all the stack sizes: {tasks.sum(task => task.stack)} bytes\n")
+  expect report.contains("Simulated {jobs} jobs in {tasks.size + 1} runs,")
+}
+
 test "what the kernel saw is printed as it is, even where it falls short of the analysis" {
   list = task_list.parse(listing(classic_tasks()))
   checked = try plan.check(Settings { tasks: list.tasks, thresholds: [1, 2, 2] }, plenty_of_steps)
