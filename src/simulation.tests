@@ -1,5 +1,6 @@
 import ./helpers { all_thresholds, classic_tasks, plenty_of_steps, random_tasks, tasks_of }
 import ./load
+import ./model
 import ./search { Impossible }
 import ./settings { Settings }
 import ./task_list { max_ticks }
@@ -59,6 +60,25 @@ test "random runs alone find the heaviest chain, and come near each worst case" 
   for priority, worst in [95, 75, 40] {
     expect worst - 5 <= kernel.worst_responses[priority] <= worst
   }
+}
+
+test "random runs alone nest the handlers on top of a task" {
+  tasks = task_list.parse("job 30 30 9 100\nlow 20 20 4 20 irq=0\nhigh 10 10 1 3 irq=1").tasks
+  settings = search.fewest_preemptions(tasks, plenty_of_steps)
+  var kernel = Kernel.new(settings), rng = random.new(1)
+  for _ in 0..200 {
+    expect run_at_random(edit kernel, edit rng, 1000) == :caught_up
+  }
+
+  expect kernel.peak_stack == 123 and kernel.worst_responses == [15, 5, 1]
+}
+
+test "with handlers too, the runs reach exactly the analysis's responses and stack" (seed: u32) {
+  tasks = model.planted(seed, 10, handlers: each(1, 4, 9)).tasks
+  checked = try plan.check(search.fewest_preemptions(tasks, plenty_of_steps), plenty_of_steps)
+  outcome = confirm(checked, Effort { ..thorough, seed })
+  expect outcome.responses == checked.responses and outcome.runs_cut_short == 0
+  expect outcome.peak_stack == checked.heaviest.bytes
 }
 
 test "a random job never costs more, or comes sooner, than its task says" (task: Task, seed: Int) {

@@ -20,6 +20,28 @@ awk '
   END { exit !(tasks == 1000 && !wrong && links > 1 && frames == requirement && deepest == frames) }
 ' out || { echo "the report for many tasks is wrong"; exit 1; }
 
+# The same tasks under two handlers on every level, which take another 2% of the processor.
+awk 'BEGIN {
+  for (i = 0; i < 512; i++) {
+    period = 1000000 * 10 ^ ((i * 377 % 512) / 256)
+    printf "h%d %.0f %.0f 200 %d irq=%d\n", i, period, period, 1 + i * 91 % 200, i % 256
+  }
+}' | cat - many > handlers
+"$PROGRAM" handlers --runs 3 --max-jobs 5000 > out
+
+awk '
+  /^h[0-9]/ && NF == 6 { handlers++; if ($4 != $5 || $4 > $6) wrong++ }
+  /^t[0-9]/ && NF == 7 { tasks++; if ($3 > 999 || $6 > $5 || $5 > $7) wrong++ }
+  /^h[0-9]/ && NF == 3 { levels++ }
+  /^[ht][0-9]/ && NF == 3 { frames += $2 }
+  /^Stack requirement:/ { requirement = $3 }
+  /^Deepest simulated stack:/ { deepest = $4 }
+  END {
+    is_complete = handlers == 512 && tasks == 1000 && levels == 256
+    exit !(is_complete && !wrong && frames == requirement && deepest == frames)
+  }
+' out || { echo "the report for many handlers is wrong"; exit 1; }
+
 cat > extremes <<'END'
 fast 2 2 1 4294967295
 slow 1000000000000000 1000000000000000 500000000000000 4294967295
