@@ -3,6 +3,7 @@ import cli
 import io
 import system
 import ./analysis { GaveUp }
+import ./handlers
 import ./load
 import ./plan { Plan }
 import ./report
@@ -80,8 +81,10 @@ fn find_plan(list: TaskList, max_steps: Size) -> Plan {
   // The tasks are only called impossible if no setting would do.
   claim if fails Impossible(_) { not solution.has_solution(list.tasks) }
 
-  // The plan has each task once, and is the best that meets the deadlines.
+  // The plan has each task and handler once, keeps the levels, and is the best that meets the
+  // deadlines.
   claim if succeeds { is_permutation(result.settings.tasks, list.tasks) }
+  claim if succeeds { handlers.keeps_levels(result.settings) }
   claim if succeeds {
     solution.no_solution_needs_less(list.tasks, result.heaviest.bytes)
       and solution.has_no_needless_preemption(result.settings, list.tasks)

@@ -30,6 +30,10 @@ pub spec fn meets_deadlines(settings: Settings) -> Bool {
   every priority in 0..settings.tasks.size { meets_deadline(settings, priority) }
 }
 
+pub spec fn is_late(settings: Settings, task: Task) -> Bool {
+  any priority, other in settings.tasks { other == task and not meets_deadline(settings, priority) }
+}
+
 // Returns none if a task can miss its deadline.
 pub fn check(take settings: Settings, max_steps: Size) -> Plan? {
   proved require is_sustainable(settings.tasks)
@@ -64,8 +68,29 @@ pub fn check(take settings: Settings, max_steps: Size) -> Plan? {
 pub fn late_tasks(settings: Settings, max_steps: Size) -> List<Task> {
   proved require is_sustainable(settings.tasks)
 
+  claim never panics
+  claim terminates
+  claim if succeeds { result.is_empty() == meets_deadlines(settings) }
+  claim if succeeds {
+    every priority, task in settings.tasks {
+      meets_deadline(settings, priority) or result.has(task)
+    }
+  }
+
+  claim if succeeds {
+    every task in result { is_late(settings, task) }
+  }
+
   var late = List<Task>()
   for priority, task in reverse settings.tasks {
+    invariant every high in priority..settings.tasks.size {
+      meets_deadline(settings, high) or late.has(settings.tasks[high])
+    }
+
+    invariant every named in late { is_late(settings, named) }
+
+    proof analysis.slice_is_sustainable(settings.tasks, priority, priority + 1)
+    proof analysis.slice_is_sustainable(settings.tasks, priority + 1, settings.tasks.size)
     if analysis.response_time(task, rivals_of(settings, priority), max_steps) is none {
       late.push(task)
     }

@@ -22,15 +22,15 @@
 //
 // Handlers leave nothing to choose. No task can delay them, so they're checked first, by
 // themselves. After that they're just more rivals, which preempt whichever task is tried.
-part proofs/search, proofs/forced, proofs/fitting, proofs/ties, proofs/ending
+part proofs/search, proofs/forced, proofs/fitting, proofs/ties, proofs/ending, proofs/levels
 
 import bitset { BitSet }
 import ./analysis { Rivals, has_no_repeats, is_subset, is_sustainable, responds_within, work }
 import ./chain { most_bytes }
-import ./handlers
+import ./handlers { are_handlers, goes_first, has_no_handler, interrupts, keeps_levels }
 import ./load
 import ./plan { meets_deadline, meets_deadlines, rivals_of }
-import ./settings { Settings }
+import ./settings { Settings, is_stacked }
 import ./solution {
   agrees_below, breaks_ties, goes_lower, has_no_needless_preemption, has_preemptions_of,
   has_solution, is_solution, no_solution_needs_less, preempts, priority_in,
@@ -63,7 +63,7 @@ pub fn fewest_preemptions(tasks: [Task], max_steps: Size) -> Settings {
   claim if succeeds { no_solution_needs_less(tasks, most_bytes(result, 0)) }
 
   claim if succeeds {
-    is_permutation(result.tasks, tasks) and meets_deadlines(result)
+    is_permutation(result.tasks, tasks) and keeps_levels(result) and meets_deadlines(result)
   }
 
   claim if succeeds { breaks_ties(tasks, result.tasks, result.thresholds) }
@@ -76,12 +76,21 @@ pub fn fewest_preemptions(tasks: [Task], max_steps: Size) -> Settings {
   }
 
   ranked_handlers = handlers.rank(tasks.filter(task => task.is_handler()))
-  late = plan.late_tasks(ranked_handlers, max_steps)
-  if not late.is_empty() { fail Impossible.late_handlers(late) }
-
   by_deadline =
     tasks.filter(task => not task.is_handler()).sorted_by(task => (task.deadline, task.id))
-  proof order_is_ignored(tasks, by_deadline)
+
+  spec all = by_deadline + ranked_handlers.tasks
+  proof permutation_partition(tasks, task => not task.is_handler(), task => task.is_handler())
+  proof order_is_ignored(tasks, all)
+  proof rest_is_sustainable(tasks, by_deadline, ranked_handlers.tasks)
+  proof parts_are_apart(tasks, by_deadline, ranked_handlers.tasks)
+
+  late = plan.late_tasks(ranked_handlers, max_steps)
+  if not late.is_empty() {
+    proof late_handler_has_no_solution(tasks, ranked_handlers)
+    fail Impossible.late_handlers(late)
+  }
+
   preemptors = List.filled(tasks.size, BitSet.new())
   var search = Search { ranked_handlers, preemptors, max_steps }
   loop {
@@ -90,24 +99,28 @@ pub fn fewest_preemptions(tasks: [Task], max_steps: Size) -> Settings {
     known = search.preemptions
     spec earlier = search.preemptors
     settings = search.round(by_deadline)
-    proof known_preemptions_are_needed(tasks, by_deadline, settings, search.preemptors)
+    proof known_preemptions_are_needed(tasks, all, settings, search.preemptors)
     if search.preemptions == known { return settings }
     proof fewer_pairs_are_unknown(search.preemptors, earlier, by_deadline)
   }
 }
 
 fn Search.round(edit self, by_deadline: [Task]) -> Settings {
-  proved require is_sustainable(by_deadline),
-    is_by_deadline(by_deadline),
-    has_no_repeats(by_deadline)
-  proved require are_all_forced(@preemptors, by_deadline)
+  spec all = by_deadline + (old @ranked_handlers).tasks
+
+  proved require is_sustainable(all), has_no_repeats(all), all.size <= 1 << 48
+  proved require is_by_deadline(by_deadline), has_no_handler(by_deadline)
+  proved require are_handlers(@ranked_handlers.tasks),
+    keeps_levels(@ranked_handlers),
+    meets_deadlines(@ranked_handlers)
+  proved require are_all_forced(@preemptors, all)
 
   claim @preemptors.size == old @preemptors.size
-  claim are_all_forced(@preemptors, by_deadline)
-  claim if fails Impossible(_) { not has_solution(by_deadline) }
-  claim if succeeds { is_permutation(result.tasks, by_deadline) }
+  claim are_all_forced(@preemptors, all)
+  claim if fails Impossible(_) { not has_solution(all) }
+  claim if succeeds { is_permutation(result.tasks, all) and keeps_levels(result) }
   claim if succeeds { are_all_known(@preemptors, result.tasks, result.thresholds) }
-  claim if succeeds { breaks_ties(by_deadline, result.tasks, result.thresholds) }
+  claim if succeeds { breaks_ties(all, result.tasks, result.thresholds) }
   claim if succeeds and @preemptions == old @preemptions { meets_deadlines(result) }
   claim knows_all_of(@preemptors, old @preemptors)
   claim @preemptions == old @preemptions or has_new_pair(@preemptors, old @preemptors, by_deadline)
@@ -127,27 +140,30 @@ fn Search.round(edit self, by_deadline: [Task]) -> Settings {
     // Each preemption so far is known, and every solution has all those that are known.
     invariant are_all_known(@preemptors, tasks, thresholds)
     invariant stopped_are_preempted(@preemptors, tasks, thresholds, unplaced)
-    invariant are_all_forced(@preemptors, by_deadline) and @preemptors.size == old @preemptors.size
+    invariant are_all_forced(@preemptors, all) and @preemptors.size == old @preemptors.size
 
     // The placed tasks will meet their deadlines, unless the round counts a new preemption.
-    invariant placed_will_fit(by_deadline, old @preemptors, tasks, thresholds)
+    invariant breaks_ties(all, tasks, thresholds)
+    invariant placed_will_fit(all, old @preemptors, tasks, thresholds)
     invariant knows_all_of(@preemptors, old @preemptors) and @preemptions >= old @preemptions
     invariant @preemptions > old @preemptions or knows_all_of(old @preemptors, @preemptors)
     invariant @preemptions == old @preemptions
       or has_new_pair(@preemptors, old @preemptors, by_deadline)
 
-    proof parts_are_apart(by_deadline, tasks, unplaced)
-    proof rest_is_sustainable(by_deadline, tasks, unplaced)
+    proof round_is_split(by_deadline, tasks, unplaced, @ranked_handlers.tasks)
 
     blocking = blockers.peek()?.cost else 0
     if @find_lowest(unplaced, blocking) is some(index) {
-      proof next_breaks_ties(by_deadline, tasks, thresholds, unplaced, index, @preemptors, blocking)
+      proof next_breaks_ties(
+        all, tasks, thresholds, unplaced, @ranked_handlers.tasks, index, @preemptors, blocking,
+      )
       proof next_will_fit(
-        by_deadline,
+        all,
         old @preemptors,
         tasks,
         thresholds,
         unplaced,
+        @ranked_handlers.tasks,
         index,
         @preemptors,
         blocking,
@@ -159,18 +175,31 @@ fn Search.round(edit self, by_deadline: [Task]) -> Settings {
     } else {
       spec before_pop = blockers.items()
       longest = blockers.pop(is_longer) else {
-        proof stuck_has_no_solution(by_deadline, tasks, unplaced, @preemptors)
+        proof stuck_has_no_solution(all, tasks, unplaced, @ranked_handlers.tasks, @preemptors)
         fail Impossible.none_can_be_lowest(unplaced)
       }
 
-      proof all_preempt_blocker(by_deadline, tasks, unplaced, @preemptors, longest.priority)
+      proof all_preempt_blocker(
+        all, tasks, unplaced, @ranked_handlers.tasks, @preemptors, longest.priority,
+      )
       proof others_keep_rising(before_pop, blockers.items(), tasks, thresholds, by_deadline.size)
       thresholds[longest.priority] = tasks.size - 1
       @add_preemptors(tasks[longest.priority], unplaced)
     }
   }
 
-  Settings { tasks, thresholds }.below(@ranked_handlers)
+  proof round_is_split(by_deadline, tasks, unplaced, @ranked_handlers.tasks)
+  lower = Settings { tasks, thresholds }
+  settings = lower.below(@ranked_handlers)
+  proof handlers_go_on_top(settings, lower, @ranked_handlers)
+  proof stacking_adds_no_pair(settings, lower, @ranked_handlers, @preemptors)
+  proof stacking_adds_no_pair(settings, lower, @ranked_handlers, old @preemptors)
+  proof stacking_keeps_ties(all, settings, lower, @ranked_handlers)
+  prove if @preemptions == old @preemptions {
+    may_end_with(settings, all, old @preemptors, lower.tasks, lower.thresholds)
+  }
+
+  settings
 }
 
 fn Search.add_preemptors(edit self, started: Task, rivals: [Task]) {
@@ -200,20 +229,27 @@ fn is_longer(a: Blocker, b: Blocker) -> Bool { a.cost > b.cost }
 // Returns the index of a task that meets its deadline below all the others, despite the blocking.
 // They're in order of their deadlines, and the last is the likeliest.
 fn Search.find_lowest(self, unplaced: [Task], blocking: Size) -> Size? {
-  proved require is_sustainable(unplaced), has_no_repeats(unplaced), is_by_deadline(unplaced)
+  spec rest = unplaced + @ranked_handlers.tasks
+
+  proved require is_sustainable(rest), has_no_repeats(rest), rest.size <= 1 << 48
+  proved require is_by_deadline(unplaced)
   proved require every task in unplaced { task.id < @preemptors.size }
 
   claim if succeeds and result is some(index) {
-    index < unplaced.size and can_be_lowest(unplaced, index, @preemptors, blocking)
+    index < unplaced.size
+      and can_be_lowest(unplaced, @ranked_handlers.tasks, index, @preemptors, blocking)
   }
 
   claim if succeeds {
     every other in 0..unplaced.size {
-      if can_be_lowest(unplaced, other, @preemptors, blocking) {
+      if can_be_lowest(unplaced, @ranked_handlers.tasks, other, @preemptors, blocking) {
         result is some(index) and other <= index
       }
     }
   }
+
+  proof analysis.slice_is_sustainable(rest, 0, unplaced.size)
+  proof analysis.slice_is_sustainable(rest, unplaced.size, rest.size)
 
   // Whichever is lowest has to wait for at least one job of each of the others, and each handler.
   least_response = blocking
@@ -224,9 +260,9 @@ fn Search.find_lowest(self, unplaced: [Task], blocking: Size) -> Size? {
   for index, task in reverse unplaced {
     if task.deadline < least_response {
       prove every earlier in 0..=index {
-        not can_be_lowest(unplaced, earlier, @preemptors, blocking)
+        not can_be_lowest(unplaced, @ranked_handlers.tasks, earlier, @preemptors, blocking)
       } by {
-        lowest_waits_for_all(unplaced, earlier, @preemptors, blocking)
+        lowest_waits_for_all(unplaced, @ranked_handlers.tasks, earlier, @preemptors, blocking)
       }
 
       break
@@ -249,7 +285,7 @@ fn Search.find_lowest(self, unplaced: [Task], blocking: Size) -> Size? {
     }
 
     higher.extend(@ranked_handlers.tasks)
-    proof rivals_are_sustainable(unplaced, index, preemptors)
+    proof rivals_are_sustainable(unplaced, @ranked_handlers.tasks, index, preemptors)
     rivals = Rivals { blocking, higher, waiting }
     if analysis.response_time(task, rivals, @max_steps) is not none { return index }
   }

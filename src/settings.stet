@@ -13,8 +13,21 @@ pub fn Settings.can_preempt(self, rival: Int, started: Int) -> Bool {
   rival > @thresholds[started]
 }
 
+// `whole` has `lower` at the bottom, and `upper` moved up above it.
+pub spec fn is_stacked(whole: Settings, lower: Settings, upper: Settings) -> Bool {
+  count = lower.tasks.size
+  whole.tasks == lower.tasks + upper.tasks
+    and (every low in 0..count { whole.thresholds[low] == lower.thresholds[low] })
+    and every high in count..whole.tasks.size {
+      whole.thresholds[high] == count + upper.thresholds[high - count]
+    }
+}
+
 // Returns these settings with `upper` on top. No threshold here reaches any of upper's priorities.
 pub fn Settings.below(self, upper: Settings) -> Settings {
+  claim never panics
+  claim is_stacked(result, self, upper)
+
   Settings {
     tasks: @tasks + upper.tasks,
     thresholds: @thresholds + upper.thresholds.map(threshold => Size(@tasks.size + threshold)),

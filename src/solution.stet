@@ -1,12 +1,14 @@
 // What it means for settings to work, and to be the best that do. Only claims use these terms.
 import ./chain { most_bytes }
+import ./handlers { keeps_levels }
 import ./plan { meets_deadlines }
 import ./settings { Settings }
 import ./task_list { Task }
 
-// The settings have each of the tasks once, and pass the deadline analysis.
+// The settings have each task and handler once, leave the handlers as they're listed, and pass the
+// deadline analysis.
 pub spec fn is_solution(settings: Settings, tasks: [Task]) -> Bool {
-  is_permutation(settings.tasks, tasks) and meets_deadlines(settings)
+  is_permutation(settings.tasks, tasks) and keeps_levels(settings) and meets_deadlines(settings)
 }
 
 pub spec fn has_solution(tasks: [Task]) -> Bool {
@@ -67,13 +69,15 @@ pub spec fn agrees_below(
     }
 }
 
-// No solution that agrees below a priority gives it to a task that should go lower.
+// No solution that agrees below a priority gives it to a task that should go lower. Handlers go by
+// their levels instead.
 pub spec fn breaks_ties(tasks: [Task], order: [Task], thresholds: [Size]) -> Bool {
   opaque
 
   every other: Settings, priority: Size {
     if is_solution(other, tasks)
         and priority < order.size
+        and not order[priority].is_handler()
         and agrees_below(other, order, thresholds, priority) {
       not goes_lower(other.tasks[priority], order[priority])
     }

@@ -52,27 +52,39 @@ proof fn next_will_fit(
   placed: [Task],
   thresholds: [Size],
   unplaced: [Task],
+  on_top: [Task],
   index: Int,
   preemptors: [BitSet],
   blocking: Size,
 ) {
-  require has_no_repeats(all), is_permutation(placed + unplaced, all), 0 < all.size <= 1 << 48
+  require is_split(all, placed, unplaced, on_top)
   require placed_will_fit(all, earlier, placed, thresholds), knows_all_of(preemptors, earlier)
   require blocks_at_most(placed, thresholds, blocking)
-  require can_be_lowest(unplaced, index, preemptors, blocking)
+  require can_be_lowest(unplaced, on_top, index, preemptors, blocking)
 
-  claim placed_will_fit(all, earlier, placed + [unplaced[index]], thresholds + [Size(all.size - 1)])
+  claim placed_will_fit(
+    all,
+    earlier,
+    placed + [unplaced[index]],
+    thresholds + [Size(placed.size + unplaced.size - 1)],
+  )
 
   task = unplaced[index]
   prove every final: Settings {
-    if may_end_with(final, all, earlier, placed + [task], thresholds + [Size(all.size - 1)]) {
+    if may_end_with(
+      final,
+      all,
+      earlier,
+      placed + [task],
+      thresholds + [Size(placed.size + unplaced.size - 1)],
+    ) {
       may_end_with(final, all, earlier, placed, thresholds) and meets_deadline(final, placed.size)
     }
   } by {
     order_is_ignored(all, final.tasks)
     prove may_end_with(final, all, earlier, placed, thresholds)
     prove final.tasks[placed.size] == task
-    fits_as_tested(final, placed.size, unplaced, index, preemptors, blocking)
+    fits_as_tested(final, placed.size, unplaced, on_top, index, preemptors, blocking)
   }
 }
 
@@ -81,13 +93,15 @@ proof fn fits_as_tested(
   final: Settings,
   priority: Size,
   unplaced: [Task],
+  on_top: [Task],
   index: Int,
   preemptors: [BitSet],
   blocking: Size,
 ) {
-  require can_be_lowest(unplaced, index, preemptors, blocking), has_no_repeats(final.tasks)
+  require can_be_lowest(unplaced, on_top, index, preemptors, blocking), has_no_repeats(final.tasks)
   require priority < final.tasks.size, final.tasks[priority] == unplaced[index]
-  require every high in priority..final.tasks.size { unplaced.has(final.tasks[high]) }
+  require every high in priority..final.tasks.size { (unplaced + on_top).has(final.tasks[high]) }
+  require has_no_handler(unplaced)
   require are_all_known(preemptors, final.tasks, final.thresholds)
   require rivals_of(final, priority).blocking <= blocking
 
@@ -95,7 +109,13 @@ proof fn fits_as_tested(
 
   task = unplaced[index]
   easier = rivals_of(final, priority)
-  harder = rivals_at_bottom(unplaced, task, preemptors[task.id], blocking)
+  harder = rivals_at_bottom(unplaced, on_top, task, preemptors[task.id], blocking)
+  prove harder.higher[harder.waiting..] == interrupters(unplaced, preemptors[task.id]) + on_top
+  prove every rival in easier.higher { harder.higher.has(rival) }
+  prove every rival in easier.higher[easier.waiting..] {
+    (interrupters(unplaced, preemptors[task.id]) + on_top).has(rival)
+  }
+
   analysis.fewer_rivals_are_no_worse(easier, harder, [])
   analysis.easier_rivals_keep_response(task, easier, harder, task.deadline)
 }

@@ -60,16 +60,27 @@ spec fn lowest_in(settings: Settings, tasks: [Task]) -> Int {
   }
 }
 
-proof fn bottom_rivals_are_listed(unplaced: [Task], task: Task, preemptors: BitSet) {
-  require has_no_repeats(unplaced)
+proof fn bottom_rivals_are_listed(
+  unplaced: [Task],
+  on_top: [Task],
+  task: Task,
+  preemptors: BitSet,
+) {
+  require has_no_repeats(unplaced + on_top)
 
   claim is_subset(
+    waiters(unplaced, task, preemptors) + interrupters(unplaced, preemptors) + on_top,
+    unplaced + on_top,
+  )
+  claim is_subset(interrupters(unplaced, preemptors) + on_top, unplaced + on_top)
+
+  prove has_no_repeats(unplaced)
+  prove is_subset(waiters(unplaced, task, preemptors), unplaced)
+  prove is_subset(interrupters(unplaced, preemptors), unplaced)
+  prove is_subset(
     waiters(unplaced, task, preemptors) + interrupters(unplaced, preemptors),
     unplaced,
   )
-  claim is_subset(interrupters(unplaced, preemptors), unplaced)
-
-  prove is_subset(waiters(unplaced, task, preemptors), unplaced)
 }
 
 // In a solution, the lowest of the unplaced tasks has all the rivals that the search gives it, and
@@ -78,35 +89,40 @@ proof fn solutions_lowest_fits(
   all: [Task],
   other: Settings,
   unplaced: [Task],
+  on_top: [Task],
   index: Int,
   preemptors: [BitSet],
   blocking: Size,
   demoted: [Task],
 ) {
   require has_no_repeats(all), is_solution(other, all), are_all_forced(preemptors, all)
-  require is_subset(unplaced, all), is_subset(demoted, all), 0 <= index < unplaced.size <= 1 << 48
+  require is_subset(unplaced + on_top, all), is_subset(demoted, all), 0 <= index < unplaced.size
+  require unplaced.size + on_top.size <= 1 << 48, has_no_handler(unplaced), are_handlers(on_top)
   require every rival in unplaced {
     priority_in(other, unplaced[index]) <= priority_in(other, rival)
   }
 
   require every rival in demoted {
     priority_in(other, unplaced[index]) < priority_in(other, rival)
-      and every task in unplaced { task.id != rival.id }
+      and every task in unplaced + on_top { task.id != rival.id }
   }
 
   require priority_in(other, unplaced[index]) < other.tasks.size
   require blocking
     <= rivals_of(other, priority_in(other, unplaced[index])).blocking + work(demoted, 1)
 
-  claim can_be_lowest(unplaced, index, preemptors, blocking)
+  claim can_be_lowest(unplaced, on_top, index, preemptors, blocking)
 
   order_is_ignored(all, other.tasks)
   task = unplaced[index]
   priority = priority_in(other, task)
   known = preemptors[task.id]
-  easier = rivals_at_bottom(unplaced, task, known, blocking)
+  easier = rivals_at_bottom(unplaced, on_top, task, known, blocking)
   harder = rivals_of(other, priority)
-  bottom_rivals_are_listed(unplaced, task, known)
+  bottom_rivals_are_listed(unplaced, on_top, task, known)
+  levels_decide(other)
+  prove every handler in on_top { preempts(other, handler, task) }
+  prove every handler in on_top { harder.higher[harder.waiting..].has(handler) }
   prove every rival in unplaced {
     if known.has(rival.id) { preempts(other, rival, task) }
   }
@@ -115,14 +131,15 @@ proof fn solutions_lowest_fits(
 
   prove every rival in easier.higher { harder.higher.has(rival) }
 
-  prove easier.higher[easier.waiting..] == interrupters(unplaced, known)
+  prove easier.higher[easier.waiting..] == interrupters(unplaced, known) + on_top
   analysis.fewer_rivals_are_no_worse(easier, harder, demoted)
   analysis.easier_rivals_keep_response(task, easier, harder, task.deadline)
 }
 
-spec fn is_stuck(unplaced: [Task], preemptors: [BitSet], blocking: Size) -> Bool {
-  0 < unplaced.size <= 1 << 48
-    and every index in 0..unplaced.size { not can_be_lowest(unplaced, index, preemptors, blocking) }
+spec fn is_stuck(unplaced: [Task], on_top: [Task], preemptors: [BitSet], blocking: Size) -> Bool {
+  unplaced.size > 0 and every index in 0..unplaced.size {
+    not can_be_lowest(unplaced, on_top, index, preemptors, blocking)
+  }
 }
 
 proof fn parts_are_apart(all: [Task], placed: [Task], unplaced: [Task]) {
@@ -138,16 +155,27 @@ proof fn stuck_has_no_solution(
   all: [Task],
   placed: [Task],
   unplaced: [Task],
+  on_top: [Task],
   preemptors: [BitSet],
 ) {
-  require has_no_repeats(all), is_permutation(placed + unplaced, all)
-  require are_all_forced(preemptors, all), is_stuck(unplaced, preemptors, 0)
+  require is_split(all, placed, unplaced, on_top)
+  require are_all_forced(preemptors, all), is_stuck(unplaced, on_top, preemptors, 0)
 
   claim not has_solution(all)
 
+  parts_are_apart(all, placed, unplaced + on_top)
   prove every other: Settings { not is_solution(other, all) } by {
     if is_solution(other, all) {
-      solutions_lowest_fits(all, other, unplaced, lowest_in(other, unplaced), preemptors, 0, [])
+      solutions_lowest_fits(
+        all,
+        other,
+        unplaced,
+        on_top,
+        lowest_in(other, unplaced),
+        preemptors,
+        0,
+        [],
+      )
     }
   }
 }
@@ -156,15 +184,17 @@ proof fn all_preempt_blocker(
   all: [Task],
   placed: [Task],
   unplaced: [Task],
+  on_top: [Task],
   preemptors: [BitSet],
   priority: Int,
 ) {
-  require has_no_repeats(all), is_permutation(placed + unplaced, all), 0 <= priority < placed.size
-  require are_all_forced(preemptors, all), is_stuck(unplaced, preemptors, placed[priority].cost)
+  require is_split(all, placed, unplaced, on_top), 0 <= priority < placed.size
+  require are_all_forced(preemptors, all),
+    is_stuck(unplaced, on_top, preemptors, placed[priority].cost)
 
   claim every rival in unplaced { is_forced(all, rival, placed[priority]) }
 
-  parts_are_apart(all, placed, unplaced)
+  parts_are_apart(all, placed, unplaced + on_top)
   blocker = placed[priority]
   prove every other: Settings {
     if is_solution(other, all) {
@@ -174,10 +204,12 @@ proof fn all_preempt_blocker(
     index = lowest_in(other, unplaced)
     if priority_in(other, unplaced[index]) < priority_in(other, blocker) {
       // It would have to wait for the blocker.
-      solutions_lowest_fits(all, other, unplaced, index, preemptors, blocker.cost, [blocker])
+      solutions_lowest_fits(all, other, unplaced, on_top, index, preemptors, blocker.cost, [
+        blocker,
+      ])
     } else if not preempts(other, unplaced[index], blocker) {
       // It would be blocked.
-      solutions_lowest_fits(all, other, unplaced, index, preemptors, blocker.cost, [])
+      solutions_lowest_fits(all, other, unplaced, on_top, index, preemptors, blocker.cost, [])
     }
   }
 }
@@ -190,6 +222,7 @@ proof fn known_preemptions_are_needed(
 ) {
   require has_no_repeats(tasks), is_permutation(all, tasks), is_permutation(found.tasks, all)
   require are_all_forced(preemptors, all), are_all_known(preemptors, found.tasks, found.thresholds)
+  require keeps_levels(found)
 
   claim has_no_needless_preemption(found, tasks)
   claim no_solution_needs_less(tasks, most_bytes(found, 0))
@@ -199,6 +232,17 @@ proof fn known_preemptions_are_needed(
       has_preemptions_of(other, found) and most_bytes(found, 0) <= most_bytes(other, 0)
     }
   } by {
+    order_is_ignored(tasks, all)
+    order_is_ignored(all, other.tasks)
+    order_is_ignored(all, found.tasks)
+    levels_decide(other)
+    prove every low, started in found.tasks {
+      every high in found.thresholds[low] + 1..found.tasks.size {
+        if found.tasks[high].is_handler() { interrupts(found.tasks[high], started) }
+      }
+    }
+
+    prove has_preemptions_of(other, found)
     more_preemptions_need_more_stack(found, other, 0, 0)
   }
 }

@@ -18,21 +18,59 @@ proof fn rest_is_sustainable(all: [Task], placed: [Task], unplaced: [Task]) {
   analysis.slice_is_sustainable(placed + unplaced, placed.size, placed.size + unplaced.size)
 }
 
-proof fn rivals_are_sustainable(unplaced: [Task], index: Int, preemptors: BitSet) {
-  require is_sustainable(unplaced), 0 <= index < unplaced.size
+// Each of `all` is in just one of the three parts, and the handlers are the last.
+spec fn is_split(all: [Task], placed: [Task], unplaced: [Task], on_top: [Task]) -> Bool {
+  has_no_repeats(all)
+    and all.size <= 1 << 48
+    and is_permutation(placed + (unplaced + on_top), all)
+    and has_no_handler(placed)
+    and has_no_handler(unplaced)
+    and are_handlers(on_top)
+}
+
+proof fn round_is_split(by_deadline: [Task], placed: [Task], unplaced: [Task], on_top: [Task]) {
+  spec all = by_deadline + on_top
+
+  require is_sustainable(all), has_no_repeats(all), all.size <= 1 << 48
+  require is_permutation(placed + unplaced, by_deadline),
+    has_no_handler(by_deadline),
+    are_handlers(on_top)
+
+  claim is_split(all, placed, unplaced, on_top)
+  claim is_sustainable(unplaced + on_top) and has_no_repeats(unplaced + on_top)
+  claim is_subset(placed, all) and is_subset(unplaced, all)
+
+  prove is_permutation(placed + (unplaced + on_top), all)
+  rest_is_sustainable(all, placed, unplaced + on_top)
+  parts_are_apart(all, placed, unplaced + on_top)
+}
+
+proof fn rivals_are_sustainable(unplaced: [Task], on_top: [Task], index: Int, preemptors: BitSet) {
+  require is_sustainable(unplaced + on_top), 0 <= index < unplaced.size
 
   claim is_sustainable([unplaced[index]])
   claim is_sustainable(
-    waiters(unplaced, unplaced[index], preemptors) + interrupters(unplaced, preemptors)
+    waiters(unplaced, unplaced[index], preemptors) + interrupters(unplaced, preemptors) + on_top
   )
 
-  analysis.slice_is_sustainable(unplaced, index, index + 1)
+  analysis.slice_is_sustainable(unplaced + on_top, index, index + 1)
   prove every time: Int {
     if time >= 0 {
       work(
         waiters(unplaced, unplaced[index], preemptors) + interrupters(unplaced, preemptors),
         time,
       ) <= work(unplaced, time)
+    }
+  }
+
+  prove every time: Int {
+    if time >= 0 {
+      work(
+        waiters(unplaced, unplaced[index], preemptors)
+          + interrupters(unplaced, preemptors)
+          + on_top,
+        time,
+      ) <= work(unplaced + on_top, time)
     }
   }
 }
@@ -48,40 +86,60 @@ spec fn is_known(preemptors: [BitSet], rival: Size, started: Size) -> Bool {
   started < preemptors.size and preemptors[started].has(rival)
 }
 
-// The rivals that a task has if it goes below all the others.
+// The rivals that a task has if it goes below all the others. `on_top` are the handlers.
 spec fn rivals_at_bottom(
   unplaced: [Task],
+  on_top: [Task],
   task: Task,
   preemptors: BitSet,
   blocking: Size,
 ) -> Rivals {
-  require unplaced.size <= 1 << 48
+  require unplaced.size + on_top.size <= 1 << 48
 
   waiting = waiters(unplaced, task, preemptors)
-  Rivals { blocking, higher: waiting + interrupters(unplaced, preemptors), waiting: waiting.size }
+  higher = waiting + interrupters(unplaced, preemptors) + on_top
+  Rivals { blocking, higher, waiting: waiting.size }
 }
 
-spec fn can_be_lowest(unplaced: [Task], index: Int, preemptors: [BitSet], blocking: Size) -> Bool {
-  unplaced.size <= 1 << 48
+spec fn can_be_lowest(
+  unplaced: [Task],
+  on_top: [Task],
+  index: Int,
+  preemptors: [BitSet],
+  blocking: Size,
+) -> Bool {
+  unplaced.size + on_top.size <= 1 << 48
     and unplaced.get(index) is some(task)
     and task.id < preemptors.size
     and responds_within(
       task,
-      rivals_at_bottom(unplaced, task, preemptors[task.id], blocking),
+      rivals_at_bottom(unplaced, on_top, task, preemptors[task.id], blocking),
       task.deadline,
     )
 }
 
-proof fn lowest_waits_for_all(unplaced: [Task], index: Int, preemptors: [BitSet], blocking: Size) {
+proof fn lowest_waits_for_all(
+  unplaced: [Task],
+  on_top: [Task],
+  index: Int,
+  preemptors: [BitSet],
+  blocking: Size,
+) {
   require has_no_repeats(unplaced), 0 <= index < unplaced.size
-  require unplaced[index].deadline < blocking + work(unplaced, 1)
+  require unplaced[index].deadline < blocking + work(unplaced, 1) + work(on_top, 1)
 
-  claim not can_be_lowest(unplaced, index, preemptors, blocking)
+  claim not can_be_lowest(unplaced, on_top, index, preemptors, blocking)
 
-  if can_be_lowest(unplaced, index, preemptors, blocking) {
+  if can_be_lowest(unplaced, on_top, index, preemptors, blocking) {
     task = unplaced[index]
-    rivals = rivals_at_bottom(unplaced, task, preemptors[task.id], blocking)
-    analysis.subset_works_less(unplaced, rivals.higher + [task], 0, 1)
+    known = preemptors[task.id]
+    rivals = rivals_at_bottom(unplaced, on_top, task, known, blocking)
+    analysis.subset_works_less(
+      unplaced,
+      waiters(unplaced, task, known) + interrupters(unplaced, known) + [task],
+      0,
+      1,
+    )
     analysis.first_job_waits_for_all(task, rivals, task.deadline)
   }
 }
@@ -93,11 +151,11 @@ spec fn is_partial(placed: [Task], thresholds: [Size], count: Int) -> Bool {
   }
 }
 
-// Each preemption that the thresholds allow among these tasks is a known one.
+// Each preemption that the thresholds allow among these tasks is a handler's, or a known one.
 spec fn are_all_known(preemptors: [BitSet], placed: [Task], thresholds: [Size]) -> Bool {
   thresholds.size == placed.size and every low, started in placed {
     every high in thresholds[low] + 1..placed.size {
-      is_known(preemptors, placed[high].id, started.id)
+      placed[high].is_handler() or is_known(preemptors, placed[high].id, started.id)
     }
   }
 }

@@ -6,31 +6,42 @@ proof fn next_breaks_ties(
   placed: [Task],
   thresholds: [Size],
   unplaced: [Task],
+  on_top: [Task],
   index: Int,
   preemptors: [BitSet],
   blocking: Size,
 ) {
-  require has_no_repeats(all), is_permutation(placed + unplaced, all), 0 < all.size <= 1 << 48
+  require is_split(all, placed, unplaced, on_top)
   require are_all_forced(preemptors, all), is_by_deadline(unplaced), 0 <= index < unplaced.size
   require thresholds.size == placed.size, breaks_ties(all, placed, thresholds)
   require blocking == 0
     or any low, task in placed { task.cost == blocking and thresholds[low] >= placed.size }
   require every later in index + 1..unplaced.size {
-    not can_be_lowest(unplaced, later, preemptors, blocking)
+    not can_be_lowest(unplaced, on_top, later, preemptors, blocking)
   }
 
-  claim breaks_ties(all, placed + [unplaced[index]], thresholds + [Size(all.size - 1)])
+  claim breaks_ties(
+    all,
+    placed + [unplaced[index]],
+    thresholds + [Size(placed.size + unplaced.size - 1)],
+  )
 
   longer = placed + [unplaced[index]]
   prove every other: Settings, priority: Size {
     if is_solution(other, all)
         and priority < longer.size
-        and agrees_below(other, longer, thresholds + [Size(all.size - 1)], priority) {
+        and not longer[priority].is_handler()
+        and agrees_below(
+          other,
+          longer,
+          thresholds + [Size(placed.size + unplaced.size - 1)],
+          priority,
+        ) {
       not goes_lower(other.tasks[priority], longer[priority])
     }
   } by {
     if priority == placed.size {
-      next_of_solution_fits(all, other, placed, unplaced, preemptors, blocking)
+      next_of_solution_fits(all, other, placed, unplaced, on_top, preemptors, blocking)
     }
   }
 }
@@ -41,20 +52,25 @@ proof fn next_of_solution_fits(
   other: Settings,
   placed: [Task],
   unplaced: [Task],
+  on_top: [Task],
   preemptors: [BitSet],
   blocking: Size,
 ) {
-  require has_no_repeats(all), is_permutation(placed + unplaced, all), 0 < unplaced.size <= 1 << 48
+  require is_split(all, placed, unplaced, on_top), unplaced.size > 0
   require are_all_forced(preemptors, all), is_solution(other, all), placed.size < other.tasks.size
   require every low, task in placed { other.tasks[low] == task }
   require blocking <= rivals_of(other, placed.size).blocking
 
   claim unplaced[lowest_in(other, unplaced)] == other.tasks[placed.size]
-  claim can_be_lowest(unplaced, lowest_in(other, unplaced), preemptors, blocking)
+  claim can_be_lowest(unplaced, on_top, lowest_in(other, unplaced), preemptors, blocking)
 
-  parts_are_apart(all, placed, unplaced)
+  parts_are_apart(all, placed, unplaced + on_top)
+  levels_decide(other)
   order_is_ignored(all, other.tasks)
   index = lowest_in(other, unplaced)
-  prove (placed + unplaced).has(other.tasks[placed.size])
-  solutions_lowest_fits(all, other, unplaced, index, preemptors, blocking, [])
+  prove placed.size <= priority_in(other, unplaced[index]) < other.tasks.size
+  prove not other.tasks[placed.size].is_handler()
+  prove (placed + (unplaced + on_top)).has(other.tasks[placed.size])
+  prove unplaced.has(other.tasks[placed.size])
+  solutions_lowest_fits(all, other, unplaced, on_top, index, preemptors, blocking, [])
 }

@@ -1,0 +1,111 @@
+// Every solution runs the handlers alike, so they can be checked alone and then put on top.
+part of search
+
+proof fn levels_decide(settings: Settings) {
+  require keeps_levels(settings)
+
+  claim every handler in settings.tasks {
+    every other in settings.tasks {
+      if goes_first(handler, other) {
+        priority_in(settings, other) < priority_in(settings, handler)
+          and preempts(settings, handler, other) == interrupts(handler, other)
+      }
+    }
+  }
+}
+
+// In a solution, a handler has all the rivals that it has among the handlers alone.
+proof fn solutions_handler_fits(all: [Task], other: Settings, ranked: Settings, priority: Size) {
+  require has_no_repeats(all), is_solution(other, all), priority < ranked.tasks.size
+  require is_subset(ranked.tasks, all), are_handlers(ranked.tasks), keeps_levels(ranked)
+
+  claim meets_deadline(ranked, priority)
+
+  order_is_ignored(all, other.tasks)
+  levels_decide(other)
+  handler = ranked.tasks[priority]
+  prove every rival in ranked.tasks { other.tasks.has(rival) }
+  easier = rivals_of(ranked, priority)
+  harder = rivals_of(other, priority_in(other, handler))
+  prove every rival in easier.higher { goes_first(rival, handler) }
+  prove every rival in easier.higher { harder.higher.has(rival) }
+  prove every rival in easier.higher[easier.waiting..] { interrupts(rival, handler) }
+  prove every rival in easier.higher[easier.waiting..] {
+    harder.higher[harder.waiting..].has(rival)
+  }
+
+  prove every low in 0..priority {
+    if priority <= ranked.thresholds[low] { ranked.tasks[low].cost <= harder.blocking }
+  } by {
+    prove goes_first(handler, ranked.tasks[low]) and not interrupts(handler, ranked.tasks[low])
+    prove priority_in(other, ranked.tasks[low]) < priority_in(other, handler)
+  }
+
+  analysis.fewer_rivals_are_no_worse(easier, harder, [])
+  analysis.easier_rivals_keep_response(handler, easier, harder, handler.deadline)
+}
+
+proof fn late_handler_has_no_solution(all: [Task], ranked: Settings) {
+  require has_no_repeats(all), not meets_deadlines(ranked)
+  require is_subset(ranked.tasks, all), are_handlers(ranked.tasks), keeps_levels(ranked)
+
+  claim not has_solution(all)
+
+  prove every other: Settings { not is_solution(other, all) } by {
+    if is_solution(other, all) {
+      prove every priority in 0..ranked.tasks.size { meets_deadline(ranked, priority) } by {
+        solutions_handler_fits(all, other, ranked, priority)
+      }
+    }
+  }
+}
+
+// Whatever the tasks' settings are, the handlers run above them as they do alone.
+proof fn handlers_go_on_top(whole: Settings, lower: Settings, ranked: Settings) {
+  require is_stacked(whole, lower, ranked), has_no_handler(lower.tasks)
+  require are_handlers(ranked.tasks), keeps_levels(ranked), meets_deadlines(ranked)
+
+  claim keeps_levels(whole)
+  claim every priority in lower.tasks.size..whole.tasks.size {
+    meets_deadline(whole, priority)
+  } by {
+    alone = rivals_of(ranked, priority - lower.tasks.size)
+    above = rivals_of(whole, priority)
+    prove meets_deadline(ranked, priority - lower.tasks.size)
+    prove above.blocking <= alone.blocking
+    prove above.higher == alone.higher and above.waiting == alone.waiting
+    analysis.easier_rivals_keep_response(
+      whole.tasks[priority],
+      above,
+      alone,
+      whole.tasks[priority].deadline,
+    )
+  }
+}
+
+proof fn stacking_adds_no_pair(
+  whole: Settings,
+  lower: Settings,
+  ranked: Settings,
+  preemptors: [BitSet],
+) {
+  require is_stacked(whole, lower, ranked), are_handlers(ranked.tasks)
+
+  claim if are_all_known(preemptors, lower.tasks, lower.thresholds) {
+    are_all_known(preemptors, whole.tasks, whole.thresholds)
+  }
+}
+
+proof fn stacking_keeps_ties(all: [Task], whole: Settings, lower: Settings, ranked: Settings) {
+  require is_stacked(whole, lower, ranked), are_handlers(ranked.tasks)
+  require breaks_ties(all, lower.tasks, lower.thresholds)
+
+  claim breaks_ties(all, whole.tasks, whole.thresholds)
+
+  prove every other: Settings, priority: Size {
+    if priority < lower.tasks.size
+        and agrees_below(other, whole.tasks, whole.thresholds, priority) {
+      agrees_below(other, lower.tasks, lower.thresholds, priority)
+    }
+  }
+}
