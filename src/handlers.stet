@@ -1,6 +1,7 @@
 // Interrupt handlers. Their levels act just like fixed priorities and thresholds, above all of the
 // tasks'. So once they're ranked, the analysis, the chain and the kernel treat them as tasks.
 import ./analysis { has_no_repeats }
+import ./chain
 import ./settings { Settings }
 import ./task_list { Task }
 
@@ -69,3 +70,35 @@ spec fn is_top_of_level(ranked: [Task], priority: Int, top: Int) -> Bool {
 
 // A task runs below every level.
 fn urgency(task: Task) -> Int { task.level else -1 }
+
+// No task goes ahead of a handler or holds it off, and it's only ever blocked by one that's listed
+// later on its own level.
+pub proof fn no_threshold_delays_a_handler(settings: Settings, priority: Size) {
+  require keeps_levels(settings), priority < settings.tasks.size
+  require settings.tasks[priority].is_handler()
+
+  spec handler = settings.tasks[priority]
+  claim every other, task in settings.tasks {
+    if not task.is_handler() { other < priority and settings.can_preempt(priority, other) }
+  }
+
+  claim settings.blocking(priority) == 0 or any other in settings.tasks {
+    other.level == handler.level
+      and other.id > handler.id
+      and other.cost == settings.blocking(priority)
+  }
+}
+
+// `frames` are the priorities on the stack, from the bottom up. A task is on one whose threshold it
+// exceeds, and a handler is on anything that its level lets it preempt.
+pub proof fn no_nesting_is_heavier(settings: Settings, frames: [Size]) {
+  require keeps_levels(settings), every priority in frames { priority < settings.tasks.size }
+  require every i in 1..frames.size {
+    settings.can_preempt(frames[i], frames[i - 1])
+      or interrupts(settings.tasks[frames[i]], settings.tasks[frames[i - 1]])
+  }
+
+  claim chain.weight(settings, frames) <= chain.most_bytes(settings, 0)
+
+  chain.fits_in_most_bytes(settings, frames, 0)
+}
