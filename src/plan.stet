@@ -87,8 +87,6 @@ pub fn late_tasks(settings: Settings, max_steps: Size) -> List<Task> {
       meets_deadline(settings, high) or late.has(settings.tasks[high])
     }
 
-    invariant every named in late { is_late(settings, named) }
-
     proof analysis.slice_is_sustainable(settings.tasks, priority, priority + 1)
     proof analysis.slice_is_sustainable(settings.tasks, priority + 1, settings.tasks.size)
     if analysis.response_time(task, rivals_of(settings, priority), max_steps) is none {

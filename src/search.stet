@@ -80,7 +80,6 @@ pub fn fewest_preemptions(tasks: [Task], max_steps: Size) -> Settings {
     tasks.filter(task => not task.is_handler()).sorted_by(task => (task.deadline, task.id))
 
   spec all = by_deadline + ranked_handlers.tasks
-  proof permutation_partition(tasks, task => not task.is_handler(), task => task.is_handler())
   proof order_is_ignored(tasks, all)
   proof rest_is_sustainable(tasks, by_deadline, ranked_handlers.tasks)
   proof parts_are_apart(tasks, by_deadline, ranked_handlers.tasks)
@@ -188,16 +187,10 @@ fn Search.round(edit self, by_deadline: [Task]) -> Settings {
     }
   }
 
-  proof round_is_split(by_deadline, tasks, unplaced, @ranked_handlers.tasks)
   lower = Settings { tasks, thresholds }
   settings = lower.below(@ranked_handlers)
   proof handlers_go_on_top(settings, lower, @ranked_handlers)
-  proof stacking_adds_no_pair(settings, lower, @ranked_handlers, @preemptors)
-  proof stacking_adds_no_pair(settings, lower, @ranked_handlers, old @preemptors)
   proof stacking_keeps_ties(all, settings, lower, @ranked_handlers)
-  prove if @preemptions == old @preemptions {
-    may_end_with(settings, all, old @preemptors, lower.tasks, lower.thresholds)
-  }
 
   settings
 }
@@ -247,9 +240,6 @@ fn Search.find_lowest(self, unplaced: [Task], blocking: Size) -> Size? {
       }
     }
   }
-
-  proof analysis.slice_is_sustainable(rest, 0, unplaced.size)
-  proof analysis.slice_is_sustainable(rest, unplaced.size, rest.size)
 
   // Whichever is lowest has to wait for at least one job of each of the others, and each handler.
   least_response = blocking

@@ -112,9 +112,6 @@ proof fn fits_as_tested(
   harder = rivals_at_bottom(unplaced, on_top, task, preemptors[task.id], blocking)
   prove harder.higher[harder.waiting..] == interrupters(unplaced, preemptors[task.id]) + on_top
   prove every rival in easier.higher { harder.higher.has(rival) }
-  prove every rival in easier.higher[easier.waiting..] {
-    (interrupters(unplaced, preemptors[task.id]) + on_top).has(rival)
-  }
 
   analysis.fewer_rivals_are_no_worse(easier, harder, [])
   analysis.easier_rivals_keep_response(task, easier, harder, task.deadline)

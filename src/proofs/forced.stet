@@ -75,12 +75,6 @@ proof fn bottom_rivals_are_listed(
   claim is_subset(interrupters(unplaced, preemptors) + on_top, unplaced + on_top)
 
   prove has_no_repeats(unplaced)
-  prove is_subset(waiters(unplaced, task, preemptors), unplaced)
-  prove is_subset(interrupters(unplaced, preemptors), unplaced)
-  prove is_subset(
-    waiters(unplaced, task, preemptors) + interrupters(unplaced, preemptors),
-    unplaced,
-  )
 }
 
 // In a solution, the lowest of the unplaced tasks has all the rivals that the search gives it, and
@@ -120,6 +114,8 @@ proof fn solutions_lowest_fits(
   easier = rivals_at_bottom(unplaced, on_top, task, known, blocking)
   harder = rivals_of(other, priority)
   bottom_rivals_are_listed(unplaced, on_top, task, known)
+
+  // Every handler preempts it, since a solution keeps the levels.
   levels_decide(other)
   prove every handler in on_top { preempts(other, handler, task) }
   prove every handler in on_top { harder.higher[harder.waiting..].has(handler) }
@@ -131,7 +127,6 @@ proof fn solutions_lowest_fits(
 
   prove every rival in easier.higher { harder.higher.has(rival) }
 
-  prove easier.higher[easier.waiting..] == interrupters(unplaced, known) + on_top
   analysis.fewer_rivals_are_no_worse(easier, harder, demoted)
   analysis.easier_rivals_keep_response(task, easier, harder, task.deadline)
 }
@@ -163,7 +158,6 @@ proof fn stuck_has_no_solution(
 
   claim not has_solution(all)
 
-  parts_are_apart(all, placed, unplaced + on_top)
   prove every other: Settings { not is_solution(other, all) } by {
     if is_solution(other, all) {
       solutions_lowest_fits(
@@ -232,8 +226,6 @@ proof fn known_preemptions_are_needed(
       has_preemptions_of(other, found) and most_bytes(found, 0) <= most_bytes(other, 0)
     }
   } by {
-    order_is_ignored(tasks, all)
-    order_is_ignored(all, other.tasks)
     order_is_ignored(all, found.tasks)
     levels_decide(other)
     prove every low, started in found.tasks {

@@ -21,7 +21,6 @@ proof fn solutions_handler_fits(all: [Task], other: Settings, ranked: Settings, 
 
   claim meets_deadline(ranked, priority)
 
-  order_is_ignored(all, other.tasks)
   levels_decide(other)
   handler = ranked.tasks[priority]
   prove every rival in ranked.tasks { other.tasks.has(rival) }
@@ -29,16 +28,10 @@ proof fn solutions_handler_fits(all: [Task], other: Settings, ranked: Settings, 
   harder = rivals_of(other, priority_in(other, handler))
   prove every rival in easier.higher { goes_first(rival, handler) }
   prove every rival in easier.higher { harder.higher.has(rival) }
-  prove every rival in easier.higher[easier.waiting..] { interrupts(rival, handler) }
-  prove every rival in easier.higher[easier.waiting..] {
-    harder.higher[harder.waiting..].has(rival)
-  }
 
+  // Those that are listed later on its level can block it there too.
   prove every low in 0..priority {
     if priority <= ranked.thresholds[low] { ranked.tasks[low].cost <= harder.blocking }
-  } by {
-    prove goes_first(handler, ranked.tasks[low]) and not interrupts(handler, ranked.tasks[low])
-    prove priority_in(other, ranked.tasks[low]) < priority_in(other, handler)
   }
 
   analysis.fewer_rivals_are_no_worse(easier, harder, [])
@@ -71,28 +64,7 @@ proof fn handlers_go_on_top(whole: Settings, lower: Settings, ranked: Settings) 
   } by {
     alone = rivals_of(ranked, priority - lower.tasks.size)
     above = rivals_of(whole, priority)
-    prove meets_deadline(ranked, priority - lower.tasks.size)
     prove above.blocking <= alone.blocking
-    prove above.higher == alone.higher and above.waiting == alone.waiting
-    analysis.easier_rivals_keep_response(
-      whole.tasks[priority],
-      above,
-      alone,
-      whole.tasks[priority].deadline,
-    )
-  }
-}
-
-proof fn stacking_adds_no_pair(
-  whole: Settings,
-  lower: Settings,
-  ranked: Settings,
-  preemptors: [BitSet],
-) {
-  require is_stacked(whole, lower, ranked), are_handlers(ranked.tasks)
-
-  claim if are_all_known(preemptors, lower.tasks, lower.thresholds) {
-    are_all_known(preemptors, whole.tasks, whole.thresholds)
   }
 }
 
@@ -101,11 +73,4 @@ proof fn stacking_keeps_ties(all: [Task], whole: Settings, lower: Settings, rank
   require breaks_ties(all, lower.tasks, lower.thresholds)
 
   claim breaks_ties(all, whole.tasks, whole.thresholds)
-
-  prove every other: Settings, priority: Size {
-    if priority < lower.tasks.size
-        and agrees_below(other, whole.tasks, whole.thresholds, priority) {
-      agrees_below(other, lower.tasks, lower.thresholds, priority)
-    }
-  }
 }

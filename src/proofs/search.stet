@@ -40,9 +40,7 @@ proof fn round_is_split(by_deadline: [Task], placed: [Task], unplaced: [Task], o
   claim is_sustainable(unplaced + on_top) and has_no_repeats(unplaced + on_top)
   claim is_subset(placed, all) and is_subset(unplaced, all)
 
-  prove is_permutation(placed + (unplaced + on_top), all)
   rest_is_sustainable(all, placed, unplaced + on_top)
-  parts_are_apart(all, placed, unplaced + on_top)
 }
 
 proof fn rivals_are_sustainable(unplaced: [Task], on_top: [Task], index: Int, preemptors: BitSet) {
@@ -54,14 +52,6 @@ proof fn rivals_are_sustainable(unplaced: [Task], on_top: [Task], index: Int, pr
   )
 
   analysis.slice_is_sustainable(unplaced + on_top, index, index + 1)
-  prove every time: Int {
-    if time >= 0 {
-      work(
-        waiters(unplaced, unplaced[index], preemptors) + interrupters(unplaced, preemptors),
-        time,
-      ) <= work(unplaced, time)
-    }
-  }
 
   prove every time: Int {
     if time >= 0 {

@@ -71,6 +71,5 @@ proof fn next_of_solution_fits(
   prove placed.size <= priority_in(other, unplaced[index]) < other.tasks.size
   prove not other.tasks[placed.size].is_handler()
   prove (placed + (unplaced + on_top)).has(other.tasks[placed.size])
-  prove unplaced.has(other.tasks[placed.size])
   solutions_lowest_fits(all, other, unplaced, on_top, index, preemptors, blocking, [])
 }
