@@ -34,26 +34,62 @@ That prints:
 
 A larger number is a higher priority. `blocking` is how long a lower task can hold this one up, `response` is its worst time from release to finish by the analysis, and `simulated` is the worst that the kernel saw. `out/thresholds examples/meter.tasks` fits a meter's 14 tasks, whose stacks add up to 8928 bytes, in 2944.
 
-The kernel runs the heaviest chain, each task's worst case, and then some random runs.
+The kernel runs the heaviest chain, each task's and handler's worst case, and then some random runs.
 
 | Option | Default | Meaning |
 |-|-|-|
 | `--runs N` | 100 | The number of random runs |
 | `--seed N` | 1 | Chooses the random runs |
 | `--max-jobs N` | 1000000 | Cuts a simulated run short after this many jobs. The report says how many were cut |
-| `--max-steps N` | 100000000 | Gives up if analyzing one task takes more steps, which needs a busy period of many millions of jobs |
+| `--max-steps N` | 100000000 | Gives up if analyzing one task or handler takes more steps, which needs a busy period of many millions of jobs |
 
 It exits with 0 if it found settings, 1 if none meets every deadline, 2 for bad input, 3 if its output was lost, 4 if the analysis gave up, and 141 if its pipe was closed. Nearly all of its time goes to the simulation, so that depends on how many jobs are run. A meter's tasks take milliseconds, and a thousand take seconds. If the periods span eight orders of magnitude, 14 tasks take seconds, and a thousand half a minute.
 
-## What's proved
-These hold for any number of tasks. A setting *works* if each task has its own priority, and the busy-period inequalities in src/analysis.stet have a solution, in 64-bit times, that puts every job within its deadline.
+## Interrupt handlers
+A line that ends in `irq=LEVEL` is a handler. LEVEL is from 0 to 255, and larger is more urgent. Handlers and tasks may be mixed in any order, but there has to be at least one task.
 
-- Any settings that it proposes have each task that was read exactly once, and work.
+    out/thresholds <<END
+    adc    250     250     20   96    irq=2
+    uart   1000    500     30   64    irq=1
+    meter  20000   20000   150  512
+    log    100000  100000  120  1024
+    END
+
+A handler preempts any task, whatever its threshold, and any handler of a lower level. It never preempts one of its own level. There the first listed goes first, and can be blocked for the whole cost of a later one. The search never changes a level, and numbers the priorities and thresholds among the tasks alone.
+
+The handlers get a table before the tasks', and the chain goes on with the heaviest handler of each level:
+
+    handler  level  blocking  response  simulated  deadline
+    adc          2         0        20         20       250
+    uart         1         0        50         50       500
+
+    task   priority  threshold  blocking  response  simulated  deadline
+    meter         1          1       120       340        340     20000
+    log           0          1         0       340        340    100000
+
+    The heaviest chain, in which each task is preempted by the next:
+    task  frame  total
+    log    1024   1024
+    uart     64   1088
+    adc      96   1184
+
+The load, the sum of the stack sizes and the requirement include handlers, and the pairs don't. If a handler can be late, the command exits with 1 and names each one that can.
+
+## Limits
+- **Tasks never share a priority.** "Impossible" speaks only of settings where each has its own. So `a 4 5 1 0`, `b 4 5 1 0` and `c 7 5 3 0` are refused, though they'd meet their deadlines on one priority, run in the order of their releases.
+- **Nothing is added for overhead.** A context switch, or the entry to a handler and the registers that it saves, belongs in that line's cost and stack size.
+- **It gives up on a huge busy period,** with exit code 4, and has no second analysis to fall back on. That can happen at or very near 100% load, or where one cost spans millions of another line's periods. A larger `--max-steps` may get an answer, unless the busy period lasts more than 10^18.
+
+## What's proved
+These hold for any number of tasks and handlers. A setting *works* if each task has its own priority, the handlers run as their levels and their order say, and the busy-period inequalities in src/analysis.stet have a solution, in 64-bit times, that puts every job of a task or handler within its deadline.
+
+- Any settings that it proposes have each task and handler that was read exactly once, and work.
+- Under those settings, every handler is above every task and can preempt it. A handler's blocking is 0, or the cost of one that's listed later on its level.
 - It only says that no setting meets every deadline if none works.
 - No setting that works needs less stack, or avoids any of the proposed preemptions.
 - Where several tasks could take a priority, given the settings below it, it goes to the longest deadline, and then to the task that's listed last.
-- Each response is the least that the inequalities allow. Each blocking time is exactly the cost of the longest lower task that can't be preempted, or 0 if there's none.
-- The stack requirement is the exact sum of the frames in the heaviest chain, the thresholds allow that chain, and they allow none that's heavier.
+- Each response is the least that the inequalities allow. Each blocking time is exactly the cost of the longest lower task or handler that can't be preempted, or 0 if there's none.
+- The stack requirement is the exact sum of the frames in the heaviest chain, the thresholds and levels allow that chain, and they allow none that's heavier, however handlers nest on top of tasks.
 - Raising any thresholds, with the same priorities, never increases the requirement.
 - The simulated kernel's stack never exceeds the requirement, whatever is released and whenever.
 - The search and the analysis always end, and no sum of times overflows in them.
@@ -66,9 +102,9 @@ The program panics if one of these fails.
 - The simulation's times and counts don't overflow. Nor do the totals of stack sizes and of pairs of tasks, which would take over 2^31 tasks.
 
 ## What's only tested
-- **That the inequalities describe a real kernel,** so that a task which passes is never late, and one that's refused can be. For three or four small tasks, each response is exactly the slowest in any run, with releases on any tick and jobs that end early. For every setting of 430 sets of four or five, the analysis agrees with a model that plays each worst case tick by tick, and shares none of its code.
-- **That it gives an answer.** For 12 to 40 tasks that are known to have a working setting, it finds one that the model accepts.
+- **That the inequalities describe a real kernel,** so that a task which passes is never late, and one that's refused can be. For three or four small tasks, of which up to three are handlers, each response is exactly the slowest in any run, with releases on any tick and jobs that end early. For every setting of 730 sets of four or five, 300 of them with handlers, the analysis agrees with a model that plays each worst case tick by tick, and shares none of its code.
+- **That it gives an answer.** For 12 to 40 tasks, of which up to 8 are handlers, that are known to have a working setting, it finds one that the model accepts.
 - **The kernel.** It agrees with a model of its own, and reaches exactly the analysis's responses and stack requirement, also with times up to 10^15 and a busy period of nearly 10^18.
-- **The report.** Each column and count is compared with the model's, on lists of 1 to 16 tasks with no random runs.
+- **The report.** Each column and count is compared with the model's, on lists of 1 to 16 tasks and up to 8 handlers, with no random runs. So is which handler of a level is in the chain.
 - **Reading the list.** Drawn lists are read in full or refused, with each kind of line ending. Every Unicode character is tried in a name.
-- **The reason that's given when tasks are impossible.** On lists of two to six, the tasks that it names are impossible even without the others.
+- **The reason that's given when tasks are impossible.** On lists of two to six, the tasks that it names are impossible even without the other tasks. The order of the reasons, and the list of late handlers that's printed, are tested by examples.
