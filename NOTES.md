@@ -1,7 +1,7 @@
 # Notes
 
 ## Open questions about the spec
-None.
+- **May `--margin` spend stack?** Its ticket prefers the grown list's settings, even with an extra preemption or another order, but doesn't mention the stack. Where those settings need more stack than the usual ones, printing them would break rule 7. So the rule wins: the usual settings are printed, with `no`. For example, `fast 100 50 20 100` and `slow 200 200 30 400` need 400 bytes and get `no` for 10%, though a setting of 500 bytes has that room. If room is worth stack, rule 7 needs an exception.
 
 ## Rules that must always hold
 1. No task or handler misses its deadline under the printed settings, even when a lower task, or another handler of its level, has just started and blocks it.
@@ -12,6 +12,8 @@ None.
 6. With my handlers as listed, I'm only told that the deadlines can't be met if no setting would do.
 7. With my handlers as listed, no other setting that meets the deadlines needs less stack.
 8. No threshold ever delays a handler, and the search never changes a handler's level.
+9. With a margin, I'm told `yes` exactly when, under the printed settings, no task or handler would miss its deadline with the grown costs.
+10. With a margin too, the printed settings meet every deadline with the costs as listed.
 
 ## Other rules
 - There's one processor and one stack. A job runs to its end without waiting for anything, and holds its whole frame from its start until then.
@@ -19,8 +21,11 @@ None.
 - A deadline may be longer than its period. A task's jobs then run in the order of their releases.
 - A lower task blocks for its whole cost, and not one tick less, since a release can come just after it starts. So the results hold even if events fall between ticks.
 - Priorities run from 0, with no gaps. They and the thresholds are numbered among the tasks alone.
-- The settings leave only the preemptions that no working setting can avoid, even where removing one saves no stack. So they don't depend on the stack sizes.
-- Where several tasks could take a priority, the lower one goes to the longer deadline, and then to the task that's listed later.
+- The usual settings leave only the preemptions that no working setting can avoid, even where removing one saves no stack. So they don't depend on the stack sizes.
+- Where several tasks could take a priority in the usual settings, the lower one goes to the longer deadline, and then to the task that's listed later.
+- With `--margin`, the printed settings are the grown list's usual ones, unless it has none or they need more stack (rule 7). Otherwise they're the listed costs' usual ones.
+- A cost that grows past 10^15 isn't bad input. It's longer than any deadline, so the answer is `no`.
+- With `--margin`, the list is first judged as it's listed. If the analysis then gives up on the grown list, or on the listed costs under its settings, the message is the same as for any other list, and the exit code is 4.
 - Times are from 1 to 10^15, and stack sizes from 0 to 2^32 - 1, so that the arithmetic fits in 64 bits. For the same reason, the analysis gives up on a busy period of more than 10^18.
 - Lines end in LF or CR LF. A comment that runs on past any other line break, such as a bare CR, is bad input, since it could hide a task.
 - A name is any printable UTF-8 with no `#` and no kind of space, and can't be used twice, even by a task and a handler. Case matters, but invisible characters and the way that an accent is encoded don't.
