@@ -5,6 +5,7 @@ import system
 import ./analysis { GaveUp }
 import ./handlers
 import ./load
+import ./margin { Growth, Percent }
 import ./plan { Plan }
 import ./report
 import ./search { Impossible }
@@ -17,6 +18,7 @@ import ./task_list { Task, TaskList }
 // An interrupt handler's line ends with irq=LEVEL, from 0 to 255, and larger is more urgent.
 data Options {
   file: cli.FileOrDash?,
+  margin: Percent?,                // leave room for costs to grow by P%, in the same stack
   runs: Size = 100,                // how many random runs to simulate, besides the worst cases
   seed: Int = 1,                   // chooses the random runs
   max_jobs: Limit = 1_000_000,     // cut a simulated run short after this many jobs
@@ -25,7 +27,7 @@ data Options {
 
 type Limit = Int where 1 <= it <= 1 << 56
 
-Options is cli.Cli { file as "FILE" }
+Options is cli.Cli { file as "FILE", margin as "--margin P" }
 
 table Failure | exit_code: u8 {
   impossible  | 1
@@ -36,22 +38,22 @@ table Failure | exit_code: u8 {
 
 fn main() -> u8 {
   // The report is of the plan that was found for the list that was read, and of its simulation.
-  claim before report.text(listed, proposed, simulated) {
+  claim before report.text(listed, proposed, told, simulated) {
     (last task_list.parse returned parsed and parsed == listed)
-      and (last find_plan(listed, _) returned found and found == proposed)
+      and (last propose(listed, _, _) returned found and found == (proposed, told))
       and (last simulation.confirm(proposed, _) returned seen and seen == simulated)
   }
 
   claim before report_failure(failure, _) {
     if failure is :impossible {
-      last task_list.parse returned parsed and find_plan(parsed, _) failed Impossible(_)
+      last task_list.parse returned parsed and propose(parsed, _, _) failed Impossible(_)
     }
   }
 
   options = cli.read<Options>("thresholds") catch e { return cli.report(e) }
   input = read_input(options.file) catch e { return report_failure(:bad_input, "{e}") }
   list = task_list.parse(input) catch e { return report_failure(:bad_input, "{e}") }
-  best = find_plan(list, options.max_steps) catch e {
+  (best, growth) = propose(list, options.margin, options.max_steps) catch e {
     return match e {
       Impossible(reason) => report_failure(:impossible, why_impossible(list, reason))
       GaveUp(reason) => report_failure(:undecided, why_undecided(reason))
@@ -60,7 +62,7 @@ fn main() -> u8 {
 
   effort = Effort { random_runs: options.runs, seed: options.seed, max_jobs: options.max_jobs }
   outcome = simulation.confirm(best, effort)
-  io.with_stdout(add => add(report.text(list, best, outcome))) catch e {
+  io.with_stdout(add => add(report.text(list, best, growth, outcome))) catch e {
     return report_failure(:lost_output, "the output is incomplete: {e}")
   }
 
@@ -70,6 +72,17 @@ fn main() -> u8 {
 fn read_input(file: cli.FileOrDash?) -> List<u8> {
   reader = io.reader_or_stdin(file?.path())
   reader.read_all()
+}
+
+// Returns the plan to print, and if a margin is wanted, whether it has that room.
+fn propose(list: TaskList, wanted: Percent?, max_steps: Size) -> (Plan, Growth?) {
+  usual = find_plan(list, max_steps)
+  percent = wanted else return (usual, none)
+
+  // The least stack comes first, so a margin may not add to it (rule 7 in NOTES.md).
+  roomy = margin.plan_with_room(list, percent, usual.heaviest.bytes, max_steps)
+  growth = Growth { percent, fits: roomy is not none }
+  (roomy else usual, growth)
 }
 
 fn find_plan(list: TaskList, max_steps: Size) -> Plan {

@@ -5,7 +5,10 @@ import ./search { Impossible }
 import ./settings { Settings }
 import ./task_list { Task, TaskList, Ticks }
 
-pub type Percent = Int where 1 <= it <= 100, "must be a whole number from 1 to 100"
+pub type Percent = Int where 1 <= it <= 100
+
+// Whether a plan's settings would still meet every deadline if the costs grew by `percent`.
+pub data Growth { percent: Percent, fits: Bool }
 
 // Returns a plan of the costs as listed, under the settings that the search chooses for the grown
 // list. Returns none if no setting suits the grown list within `max_bytes` of stack.

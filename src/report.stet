@@ -1,13 +1,14 @@
 // The text that the command prints.
 import unicode
 import ./load
+import ./margin { Growth }
 import ./plan { Plan }
 import ./simulation { Outcome }
 import ./task_list { TaskList }
 
-pub fn text(list: TaskList, plan: Plan, outcome: Outcome) -> Text {
+pub fn text(list: TaskList, plan: Plan, growth: Growth?, outcome: Outcome) -> Text {
   [
-    summary(plan),
+    summary(plan) + growth_line(growth),
     settings_tables(list, plan, outcome),
     chain_table(list, plan),
     confirmation(outcome),
@@ -29,6 +30,12 @@ fn summary(plan: Plan) -> Text {
     Stack requirement: {plan.heaviest.bytes} bytes
 
     """
+}
+
+fn growth_line(growth: Growth?) -> Text {
+  Growth { percent, fits } = growth else return ""
+  answer = if fits { "yes" } else { "no" }
+  "Costs can grow by {percent}%: {answer}\n"
 }
 
 // Returns the handlers' table, if there are any, and then the tasks'.

@@ -19,7 +19,7 @@ test "the printed chain can nest under the printed settings, and adds up to the 
   settings = search.fewest_preemptions(tasks, plenty_of_steps) catch Impossible(_) { return }
   checked = try plan.check(settings, plenty_of_steps)
   effort = simulation.Effort { random_runs: 1, seed, max_jobs: 1000 }
-  report = text(list, checked, simulation.confirm(checked, effort))
+  report = text(list, checked, none, simulation.confirm(checked, effort))
 
   printed = rows_under(report, "priority  threshold")
   expect printed.map(words => words[0]).sorted() == ["t0", "t1", "t2", "t3", "t4", "t5"]
@@ -49,7 +49,7 @@ test "every column and count is what the model makes of the printed settings" (
   list = task_list.parse(listing(tasks))
   checked = try plan.check(search.fewest_preemptions(list.tasks, plenty_of_steps), plenty_of_steps)
   effort = simulation.Effort { random_runs: 0, seed, max_jobs: 1_000_000 }
-  report = text(list, checked, simulation.confirm(checked, effort))
+  report = text(list, checked, none, simulation.confirm(checked, effort))
 
   rows = rows_under(report, "priority  threshold").reversed()
   printed = Settings {
@@ -95,7 +95,7 @@ test "with handlers too, the tables, the chain and the counts are the model's" (
   list = task_list.parse(listing(tasks))
   checked = try plan.check(search.fewest_preemptions(list.tasks, plenty_of_steps), plenty_of_steps)
   effort = simulation.Effort { random_runs: 0, seed, max_jobs: 1_000_000 }
-  report = text(list, checked, simulation.confirm(checked, effort))
+  report = text(list, checked, none, simulation.confirm(checked, effort))
 
   // The tasks' settings are as printed, and the handlers' are the model's own.
   task_rows = rows_under(report, "priority  threshold").reversed()
@@ -149,7 +149,7 @@ test "what the kernel saw is printed as it is, even where it falls short of the 
   list = task_list.parse(listing(classic_tasks()))
   checked = try plan.check(Settings { tasks: list.tasks, thresholds: [1, 2, 2] }, plenty_of_steps)
   outcome = Outcome { runs: 7, runs_cut_short: 1, jobs: 9, peak_stack: 400, responses: [3, 2, 1] }
-  report = text(list, checked, outcome)
+  report = text(list, checked, none, outcome)
   expect rows_under(report, "priority  threshold").map(words => words[4..6].join(" "))
     == ["40 1", "75 2", "95 3"]
   expect report.contains("Stack requirement: 500 bytes\n")
