@@ -1,6 +1,8 @@
 // These tests run the real main on a simulated machine.
 import server/scenarios { CommandResult, run_command, start_command }
 import ./helpers { listing, plenty_of_steps, random_tasks, with_handlers }
+import ./model
+import ./settings { Settings }
 
 const three_tasks = "fast 70 50 20 100\nmedium 80 80 20 200\nslow 200 100 35 400\n"
 
@@ -600,6 +602,86 @@ fn without_room(input: Str, percent: Int) -> CommandResult {
   usual = run_command("", input: input).stdout
   (summary, some(rest)) = usual.cut_text("\n\n") else panic("the list was refused")
   CommandResult { stdout: "{summary}\nCosts can grow by {percent}%: no\n\n{rest}" }
+}
+
+test "a cost that grows past the longest time gets a no" with scenarios {
+  with_tool(() => {
+    input = "job 1000000000000000 1000000000000000 999999999999999 8"
+    expect run_command("--margin 1", input: input) == without_room(input, 1)
+  })
+}
+
+test "a margin changes no refusal" with scenarios {
+  with_tool(() => {
+    since = "no setting meets every deadline, since"
+    expect run_command("--margin 20", input: "meter 10 10 6 100\nlog 20 20 9 32\n")
+      == refusal(1, "{since} the processor's load is over 100% (about 105.0%)")
+
+    // Once they're grown, both of these would be refused for another reason.
+    expect run_command("--margin 50", input: "job 100 12 10 100\nadc 50 50 3 32 irq=0")
+      == refusal(1, "{since} job is late with only the handlers above it")
+    expect run_command("--margin 1", input: "job 99 99 1 0\na 99 3 1 0 irq=0\nb 99 1 2 0 irq=1")
+      == refusal(1, "{since} these handlers can be late: b")
+
+    expect run_command("in --max-steps 2 --margin 100") == run_command("in --max-steps 2")
+    expect run_command("--margin 10") == refusal(2, "no tasks are listed")
+  })
+}
+
+test "giving up on the grown list exits with 4, unless the list is refused anyway" with scenarios {
+  with_tool(() => {
+    // At double the cost, rx has a hundred jobs in its busy period.
+    irqs = "rx 5 999 2 0 irq=1\ndma 9999 9999 50 0 irq=1\n"
+    input = "{irqs}job 9999 9999 2 0"
+    expect run_command("--max-steps 100", input: input).exit_code == 0
+    expect run_command("--margin 100", input: input).stdout.contains("by 100%: yes\n")
+
+    since = "can't tell whether the deadlines can be met, since a busy period"
+    expect run_command("--max-steps 100 --margin 100", input: input)
+      == refusal(4, "{since} takes more steps to analyze than --max-steps allows")
+    expect run_command("--max-steps 100 --margin 100", input: "{irqs}job 9999 1 2 0")
+      == refusal(1, "no setting meets every deadline, since job costs more than its deadline")
+  })
+}
+
+// How the settings for a margin came about.
+type Choice = usual_has_room | changed | needs_more_stack | no_setting_has_room
+
+// Checks what's proposed for a margin, with the model as the judge of every deadline.
+fn expect_right_margin(tasks: [Task], percent: Percent) -> Choice? {
+  list = task_list.parse(listing(tasks))
+  usual = find_plan(list, plenty_of_steps) catch Impossible(_) { return none }
+  (proposed, growth) = propose(list, percent, plenty_of_steps)
+  expect model.is_on_time(proposed.settings) and model.obeys_levels(proposed.settings)
+  expect proposed.settings.tasks.sorted_by(task => task.id) == tasks
+  expect proposed.heaviest.bytes == usual.heaviest.bytes
+
+  grown = Settings { ..proposed.settings, tasks: model.grown(proposed.settings.tasks, percent) }
+  expect growth == Growth { percent, fits: model.is_on_time(grown) }
+
+  grown_list = task_list.parse(listing(model.grown(tasks, percent)))
+  preferred = find_plan(grown_list, plenty_of_steps) catch Impossible(_) {
+    expect proposed.settings == usual.settings
+    return :no_setting_has_room
+  }
+
+  if preferred.heaviest.bytes > usual.heaviest.bytes {
+    expect proposed.settings == usual.settings
+    return :needs_more_stack
+  }
+
+  expect grown == preferred.settings
+  if proposed.settings == usual.settings { :usual_has_room } else { :changed }
+}
+
+test "with a margin, the settings are on time, and the answer is the model's" {
+  choices = List.filled_by(6000, seed => {
+    tasks = with_handlers(seed, random_tasks(seed, 3 + seed % 4), seed % 3)
+    expect_right_margin(tasks, Percent([1, 5, 10, 25, 100][seed % 5]))
+  })
+
+  // The sample would show little if it missed one of the ways.
+  for choice in Choice.all { expect choices.count(made => made == choice) > 20 }
 }
 
 test "a reader that goes away ends the tool with 141" with scenarios {

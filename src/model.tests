@@ -83,6 +83,15 @@ pub fn is_on_time(settings: Settings) -> Bool {
   true
 }
 
+// Adds a tick at a time to each cost, until it has grown by at least `percent`.
+pub fn grown(tasks: [Task], percent: Int) -> List<Task> {
+  tasks.map(task => {
+    var cost = Int(task.cost)
+    while 100 * cost < (100 + percent) * task.cost { cost += 1 }
+    Task { ..task, cost }
+  })
+}
+
 // Draws any priorities and thresholds, and then deadlines that they only just meet. So the tasks
 // have a solution, though few settings are one. Their ids are in no order. Of the `count`, the
 // highest `handlers` are handlers.

@@ -42,6 +42,16 @@ awk '
   }
 ' out || { echo "the report for many handlers is wrong"; exit 1; }
 
+# With a margin, they get the grown list's settings, if empty frames make its preemptions free.
+awk '{ $5 = 0; print }' handlers > listed
+awk '{ $4 = sprintf("%.0f", int(($4 * 110 + 99) / 100)); print }' listed > grown
+"$PROGRAM" listed --margin 10 --runs 0 --max-jobs 1 > out
+"$PROGRAM" grown --runs 0 --max-jobs 1 > preferred
+settings_in() { awk '/^t[0-9]/ && NF == 7 { print $1, $2, $3 }' "$1"; }
+grep -qx 'Costs can grow by 10%: yes' out
+[ "$(settings_in out)" = "$(settings_in preferred)" ] ||
+  { echo "the settings for a margin aren't the grown list's"; exit 1; }
+
 cat > extremes <<'END'
 fast 2 2 1 4294967295
 slow 1000000000000000 1000000000000000 500000000000000 4294967295
