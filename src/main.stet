@@ -76,6 +76,37 @@ fn read_input(file: cli.FileOrDash?) -> List<u8> {
 
 // Returns the plan to print, and if a margin is wanted, whether it has that room.
 fn propose(list: TaskList, wanted: Percent?, max_steps: Size) -> (Plan, Growth?) {
+  claim never panics except [chain.heaviest, search.Search.add_preemptors]
+  claim terminates
+
+  // With a margin too, only an impossible list is called that, and the plan meets the deadlines of
+  // the costs as listed in the least stack.
+  claim if fails Impossible(_) { not solution.has_solution(list.tasks) }
+  claim if succeeds {
+    solution.is_solution(result.0.settings, list.tasks)
+      and solution.no_solution_needs_less(list.tasks, result.0.heaviest.bytes)
+  }
+
+  // There's an answer just for the margin that's wanted, and it's true of the plan's own settings.
+  claim if succeeds { result.1?.percent == wanted }
+  claim if succeeds and result.1 is some(answer) {
+    answer.fits == margin.has_room(result.0.settings, answer.percent)
+  }
+
+  // A yes comes with the grown list's settings, and a no only if none has the room in this stack.
+  claim if succeeds and result.1 is some(answer) {
+    if answer.fits {
+      margin.is_best_once_grown(result.0.settings, list.tasks, answer.percent)
+    } else {
+      margin.room_needs_more(list.tasks, answer.percent, result.0.heaviest.bytes)
+    }
+  }
+
+  // Without a yes, the plan is the usual one.
+  claim if succeeds and result.1?.fits != true {
+    last find_plan(list, max_steps) returned found and found == result.0
+  }
+
   usual = find_plan(list, max_steps)
   percent = wanted else return (usual, none)
 
