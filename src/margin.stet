@@ -1,9 +1,7 @@
 // Room for the costs to grow.
 part proofs/margin
 
-import ./analysis {
-  Rivals, busy_period_ends, delay, job_fits, job_responds_within, responds_within, work,
-}
+import ./analysis { Rivals, busy_period_ends, delay, responds_within, work }
 import ./chain { most_bytes }
 import ./handlers { keeps_levels }
 import ./plan { Plan, meets_deadline, meets_deadlines, rivals_of }

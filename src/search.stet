@@ -146,6 +146,8 @@ fn Search.round(edit self, by_deadline: [Task]) -> Settings {
     invariant placed_will_fit(all, old @preemptors, tasks, thresholds)
     invariant knows_all_of(@preemptors, old @preemptors) and @preemptions >= old @preemptions
     invariant @preemptions > old @preemptions or knows_all_of(old @preemptors, @preemptors)
+
+    // The count only changes with a new pair, which is why the rounds end.
     invariant @preemptions == old @preemptions
       or has_new_pair(@preemptors, old @preemptors, by_deadline)
 

@@ -75,8 +75,6 @@ const byte_order_mark: [u8; 3] = [0xEF, 0xBB, 0xBF]
 pub fn parse(input: [u8]) -> TaskList {
   var tasks = List<Task>(), names = List<Text>(), first_lines = Map<Text, Int>(), number = 0
   for line in (input.strip_prefix(byte_order_mark) else input).split('\n') {
-    invariant names.size == tasks.size
-
     number += 1
     (content, comment) = line.cut('#')
     if comment is some(text) and has_line_break(text) {

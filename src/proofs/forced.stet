@@ -228,12 +228,8 @@ proof fn known_preemptions_are_needed(
   } by {
     order_is_ignored(all, found.tasks)
     levels_decide(other)
-    prove every low, started in found.tasks {
-      every high in found.thresholds[low] + 1..found.tasks.size {
-        if found.tasks[high].is_handler() { interrupts(found.tasks[high], started) }
-      }
-    }
 
+    // Each preemption is either forced or a handler's, so every solution has it.
     prove has_preemptions_of(other, found)
     more_preemptions_need_more_stack(found, other, 0, 0)
   }

@@ -26,7 +26,6 @@ proof fn solutions_handler_fits(all: [Task], other: Settings, ranked: Settings, 
   prove every rival in ranked.tasks { other.tasks.has(rival) }
   easier = rivals_of(ranked, priority)
   harder = rivals_of(other, priority_in(other, handler))
-  prove every rival in easier.higher { goes_first(rival, handler) }
   prove every rival in easier.higher { harder.higher.has(rival) }
 
   // Those that are listed later on its level can block it there too.
@@ -59,13 +58,7 @@ proof fn handlers_go_on_top(whole: Settings, lower: Settings, ranked: Settings) 
   require are_handlers(ranked.tasks), keeps_levels(ranked), meets_deadlines(ranked)
 
   claim keeps_levels(whole)
-  claim every priority in lower.tasks.size..whole.tasks.size {
-    meets_deadline(whole, priority)
-  } by {
-    alone = rivals_of(ranked, priority - lower.tasks.size)
-    above = rivals_of(whole, priority)
-    prove above.blocking <= alone.blocking
-  }
+  claim every priority in lower.tasks.size..whole.tasks.size { meets_deadline(whole, priority) }
 }
 
 proof fn stacking_keeps_ties(all: [Task], whole: Settings, lower: Settings, ranked: Settings) {

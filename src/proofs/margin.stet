@@ -40,18 +40,6 @@ proof fn smaller_cost_keeps_response(task: Task, grown: Task, rivals: Rivals, re
   prove every jobs: Int, end: Int {
     if busy_period_ends(grown, rivals, jobs, end) { busy_period_ends(task, rivals, jobs, end) }
   }
-
-  prove every job: Int, start: Int, finish: Int {
-    if job >= 0 and job_fits(grown, rivals, job, start, finish) {
-      job_fits(task, rivals, job, start, finish)
-    }
-  }
-
-  prove every job: Int {
-    if job >= 0 and job_responds_within(grown, rivals, job, response) {
-      job_responds_within(task, rivals, job, response)
-    }
-  }
 }
 
 proof fn smaller_costs_meet_deadlines(settings: Settings, grown: Settings, percent: Percent) {
@@ -63,8 +51,6 @@ proof fn smaller_costs_meet_deadlines(settings: Settings, grown: Settings, perce
     task = settings.tasks[priority]
     easier = rivals_of(settings, priority)
     harder = rivals_of(grown, priority)
-    prove meets_deadline(grown, priority)
-    prove easier.blocking <= harder.blocking
     cheaper_rivals_are_no_worse(easier, harder, percent)
     smaller_cost_keeps_response(task, grown.tasks[priority], harder, task.deadline)
     analysis.easier_rivals_keep_response(task, easier, harder, task.deadline)
