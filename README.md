@@ -38,6 +38,7 @@ The kernel runs the heaviest chain, each task's and handler's worst case, and th
 
 | Option | Default | Meaning |
 |-|-|-|
+| `--margin P` | none | Leaves room for every cost to grow by P percent, from 1 to 100, if that takes no more stack |
 | `--runs N` | 100 | The number of random runs |
 | `--seed N` | 1 | Chooses the random runs |
 | `--max-jobs N` | 1000000 | Cuts a simulated run short after this many jobs. The report says how many were cut |
@@ -75,6 +76,18 @@ The handlers get a table before the tasks', and the chain goes on with the heavi
 
 The load, the sum of the stack sizes and the requirement include handlers, and the pairs don't. If a handler can be late, the command exits with 1 and names each one that can.
 
+## Room for costs to grow
+The usual settings may only just meet a deadline. `--margin P` asks for ones that also suit the *grown list*, in which every cost, a handler's too, is raised by P percent and rounded up. With `out/thresholds --margin 10 examples/meter.tasks`, the report has one more line:
+
+    Stack requirement: 2944 bytes
+    Costs can grow by 10%: yes
+
+With `yes`, the printed settings are the ones that the command chooses for the grown list, and meet all of its deadlines. They may have a preemption, or an order, that the listed costs don't call for. With `no`, they're the usual settings, which can miss a deadline of the grown list, and the exit code is still 0. Either way, the rest of the report is of the costs as listed.
+
+**A margin never adds to the stack requirement.** So `no` means that no setting suits the grown list, or that all those that do need more stack. The example meter gets `no` for 11%, which would take 3264 bytes. To spend stack on room, raise the costs in the list itself.
+
+A list that's refused without a margin is refused in the same way with one. `--max-steps` also applies to the grown list, and giving up on it exits with 4.
+
 ## Limits
 - **Tasks never share a priority.** "Impossible" speaks only of settings where each has its own. So `a 4 5 1 0`, `b 4 5 1 0` and `c 7 5 3 0` are refused, though they'd meet their deadlines on one priority, run in the order of their releases.
 - **Nothing is added for overhead.** A context switch, or the entry to a handler and the registers that it saves, belongs in that line's cost and stack size.
@@ -86,8 +99,11 @@ These hold for any number of tasks and handlers. A setting *works* if each task 
 - Any settings that it proposes have each task and handler that was read exactly once, and work.
 - Under those settings, every handler is above every task and can preempt it. A handler's blocking is 0, or the cost of one that's listed later on its level.
 - It only says that no setting meets every deadline if none works.
-- No setting that works needs less stack, or avoids any of the proposed preemptions.
-- Where several tasks could take a priority, given the settings below it, it goes to the longest deadline, and then to the task that's listed last.
+- No setting that works needs less stack than the proposed one, with or without a margin.
+- No setting that works avoids any of the usual settings' preemptions.
+- Where several tasks could take a priority in the usual settings, given those below it, it goes to the longest deadline, and then to the task that's listed last.
+- With a margin, the proposed settings still work with the costs as listed, and the answer is `yes` exactly when they work with the grown costs.
+- With `yes`, the rules above on preemptions and priorities hold for the grown list. With `no`, the settings are the usual ones, and any setting that has the room needs more stack.
 - Each response is the least that the inequalities allow. Each blocking time is exactly the cost of the longest lower task or handler that can't be preempted, or 0 if there's none.
 - The stack requirement is the exact sum of the frames in the heaviest chain, the thresholds and levels allow that chain, and they allow none that's heavier, however handlers nest on top of tasks.
 - Raising any thresholds, with the same priorities, never increases the requirement.
@@ -106,5 +122,6 @@ The program panics if one of these fails.
 - **That it gives an answer.** For 12 to 40 tasks, of which up to 8 are handlers, that are known to have a working setting, it finds one that the model accepts.
 - **The kernel.** It agrees with a model of its own, and reaches exactly the analysis's responses and stack requirement, also with times up to 10^15 and a busy period of nearly 10^18.
 - **The report.** Each column and count is compared with the model's, on lists of 1 to 16 tasks and up to 8 handlers, with no random runs. So is which handler of a level is in the chain.
+- **The margin's option and its line in the report,** by examples, as are its refusals and its limit on steps. Of 6000 lists of three to six, those that have a solution get the answer that the model gives.
 - **Reading the list.** Drawn lists are read in full or refused, with each kind of line ending. Every Unicode character is tried in a name.
 - **The reason that's given when tasks are impossible.** On lists of two to six, the tasks that it names are impossible even without the other tasks. The order of the reasons, and the list of late handlers that's printed, are tested by examples.
