@@ -1,0 +1,20 @@
+# Reviews
+
+## 2027-01-07, at 11b12bd
+**No bug found.**
+
+### What I tried
+- 50,000 random lists through the built program, with and without `--margin`. They had 1 to 14 tasks, up to 4 handlers, and times up to 10^15. The blocking, responses, stack and `yes` or `no` all matched an analysis of my own. For the 33,000 with at most four tasks, trying every setting gave the same verdict, least stack and answer on the margin.
+- 54 lists of 14 to 1,000 tasks, at up to 99.9% load, with periods that span up to eight orders of magnitude. The slowest took 53 s on a busy machine, of which the search took about a second. Also 1,024 handlers on all 256 levels, with the largest frames.
+- The edges of each option, a cost that grows to 10^15 and just past it, odd names and numbers, UTF-16, a 300 MB comment, and a refusal that names 5,000 handlers.
+- A link, a named pipe, a pipe that stalls, a folder, a list cut short, the same list twice, its own output as input, and a full disk.
+
+### For the owner to decide
+1. **`no` doesn't say when more stack would buy the room.** This is the open question in NOTES.md. `--margin 11 examples/meter.tasks` says `no`, though 3264 bytes would do, and prints the usual settings, which survive only 2%. In my random lists, one `no` in six was for the stack alone. May a margin spend stack, or should the report say what it would take?
+2. **The analysis assumes that a release and a job's start at the same instant can fall either way, each time.** That's safe, but where your kernel always sees the release first, it can cost stack or refuse a list that would work. I checked these against every run of such a kernel, with releases on any quarter of a tick:
+   - `a 10 10 4 100`, `b 8 8 1 100` and `c 6 6 2 100` get 200 bytes. With priorities 0, 1 and 2, and every threshold at 2, they meet their deadlines in 100.
+   - `a 10 10 4 100`, `b 8 8 2 100` and `c 3 3 1 100` get "no setting meets every deadline". Priorities 0, 1 and 2, with thresholds 1, 2 and 2, meet them all.
+
+   A test in src/analysis.tests suggests that it's deliberate. Do you want that caution?
+3. **A list that's cut short can get too small a stack, with no warning.** `log 100000 100000 120 1024` and `adc 250 250 20 96 irq=2` need 1120 bytes. If the file stops after `96`, adc is read as a task, and the answer is 1024. Should a last line with no line ending get a warning? A cut between lines couldn't be noticed even then.
+4. **A margin can turn an answer into none.** `a 8072 80720 1009 100`, `b 8104 81040 1013 100`, `c 8152 81520 1019 100` and `d 8168 81680 1021 100` have a load of 50%, and get `yes` for 99%. For 100% they get exit code 4 and no settings, as the ticket asks. Should the message say that it gave up on the grown list, and not on yours?
