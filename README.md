@@ -94,23 +94,33 @@ A list that's refused without a margin is refused in the same way with one. `--m
 - **It gives up on a huge busy period,** with exit code 4, and has no second analysis to fall back on. That can happen at or very near 100% load, or where one cost spans millions of another line's periods. A larger `--max-steps` may get an answer, unless the busy period lasts more than 10^18.
 
 ## What's proved
-These hold for any number of tasks and handlers. A setting *works* if each task has its own priority, the handlers run as their levels and their order say, and the busy-period inequalities in src/analysis.stet have a solution, in 64-bit times, that puts every job of a task or handler within its deadline.
+These hold for any number of tasks and handlers. A setting *works* if each task has its own priority, the handlers run as their levels and their order say, and every job meets its deadline according to the busy-period inequalities in src/analysis.stet, with times that fit in 64 bits. The *usual settings* are the ones that it proposes without `--margin`.
 
-- Any settings that it proposes have each task and handler that was read exactly once, and work.
-- Under those settings, every handler is above every task and can preempt it. A handler's blocking is 0, or the cost of one that's listed later on its level.
-- It only says that no setting meets every deadline if none works.
+Deadlines:
+- The proposed settings work with the costs as listed, even with a margin, and have each task and handler exactly once.
+- Every handler is above every task and can preempt it. Only a handler that's listed later on its own level can block it.
+- It says "no setting meets every deadline" only if none works.
+- Each response is exactly the worst case that the inequalities give.
+- A task's or handler's blocking is exactly the cost of the longest lower one that it can't preempt, or 0 if there's none.
+
+The stack:
+- The requirement is the exact sum of the frames in the heaviest chain that the thresholds and levels allow, however handlers nest on top of tasks.
 - No setting that works needs less stack than the proposed one, with or without a margin.
-- No setting that works avoids any of the usual settings' preemptions.
-- Where several tasks could take a priority in the usual settings, given those below it, it goes to the longest deadline, and then to the task that's listed last.
-- With a margin, the proposed settings still work with the costs as listed, and the answer is `yes` exactly when they work with the grown costs.
-- With `yes`, the rules above on preemptions and priorities hold for the grown list. With `no`, the settings are the usual ones, and any setting that has the room needs more stack.
-- Each response is the least that the inequalities allow. Each blocking time is exactly the cost of the longest lower task or handler that can't be preempted, or 0 if there's none.
-- The stack requirement is the exact sum of the frames in the heaviest chain, the thresholds and levels allow that chain, and they allow none that's heavier, however handlers nest on top of tasks.
 - Raising any thresholds, with the same priorities, never increases the requirement.
 - The simulated kernel's stack never exceeds the requirement, whatever is released and whenever.
-- The search and the analysis always end, and no sum of times overflows in them.
 
-The proofs begin with the tasks as they were read, and stop at the plan that's handed to the report. They don't say that there's an answer, since the analysis may give up, or how long it takes.
+The usual settings:
+- One task can preempt another only if it can in every setting that works.
+- Priorities are handed out from the lowest up. Where several tasks could take the next one, it goes to the longest deadline, and then to the task that's listed last.
+
+A margin:
+- The answer is `yes` exactly when the proposed settings also work with the grown costs.
+- With `yes`, they follow the two rules for the usual settings, applied to the grown list.
+- With `no`, they're the usual settings, and no setting works with the grown costs in that much stack. One with more stack may.
+
+The search and the analysis always end, and no sum of times overflows in them. But they may end by giving up, and nothing is proved about how long they take.
+
+The proofs begin with the tasks and the options as they were read, and stop before the report is printed. That the inequalities describe a real kernel is only tested. They assume the worse order each time that a release and a job's start fall at the same instant. So a kernel that always sees the release first may manage with less stack, or meet the deadlines of a list that's refused. REVIEWS.md has an example of each.
 
 ## What's checked on every run
 The program panics if one of these fails.
