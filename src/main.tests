@@ -247,6 +247,15 @@ test "a comment that ends in a bare CR doesn't hide the next task" with scenario
   })
 }
 
+test "zero bytes that begin in a comment don't hide the lines that they cover" with scenarios {
+  with_tool(() => {
+    zeros = "\u{0}".repeat(21)
+    input = "meter 20000 20000 150 512\nlog 100000 100000 120 1024 # fl{zeros} irq=2\n"
+    expect run_command("", input: input)
+      == refusal(2, "line 2: the comment has a zero byte in it, so the list may be damaged")
+  })
+}
+
 test "impossible tasks exit with 1, and say why" with scenarios {
   with_tool(() => {
     since = "no setting meets every deadline, since"
