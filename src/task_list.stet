@@ -73,6 +73,9 @@ const byte_order_mark: [u8; 3] = [0xEF, 0xBB, 0xBF]
 
 // It takes bytes, so that a comment may be in any encoding.
 pub fn parse(input: [u8]) -> TaskList {
+  // Zero bytes are a sign of damage, and may have replaced whole lines.
+  claim if succeeds { not input.has(0) }
+
   var tasks = List<Task>(), names = List<Text>(), first_lines = Map<Text, Int>(), number = 0
   for line in (input.strip_prefix(byte_order_mark) else input).split('\n') {
     number += 1
