@@ -14,6 +14,7 @@
 8. No threshold ever delays a handler, and the search never changes a handler's level.
 9. With a margin, I'm told `yes` exactly when, under the printed settings, no task or handler would miss its deadline with the grown costs.
 10. With a margin too, the printed settings meet every deadline with the costs as listed.
+11. A list with a zero byte anywhere never gets settings.
 
 ## Other rules
 - There's one processor and one stack. A job runs to its end without waiting for anything, and holds its whole frame from its start until then.
@@ -27,6 +28,7 @@
 - With `--margin`, the list is first judged as it's listed. If the analysis then gives up on the grown list, or on the listed costs under its settings, the message is the same as for any other list, and the exit code is 4.
 - Times are from 1 to 10^15, and stack sizes from 0 to 2^32 - 1, so that the arithmetic fits in 64 bits. For the same reason, the analysis gives up on a busy period of more than 10^18.
 - Lines end in LF or CR LF. A comment that runs on past any other line break, such as a bare CR, is bad input, since it could hide a task.
+- Only the first bad line is reported. A zero byte in its comment is blamed only if the line has no other mistake.
 - A name is any printable UTF-8 with no `#` and no kind of space, and can't be used twice, even by a task and a handler. Case matters, but invisible characters and the way that an accent is encoded don't.
 - Only `irq=LEVEL`, with a level from 0 to 255, can follow a line's stack size. Anything else there is bad input, and is reported before any other mistake in the line's fields.
 - A list with no tasks is bad input, even if it has handlers.

@@ -36,6 +36,7 @@ pub fn TaskList.name(self, task: Task) -> Str { @names[task.id] }
 
 pub type Problem =
   | break_in_comment
+  | zero_in_comment
   | not_five_fields
   | unprintable_name
   | repeated_name(first_line: Int)
@@ -50,6 +51,7 @@ Problem is Shown {
   fn text(self) -> Text {
     match self {
       :break_in_comment => "the comment has a line break in it, but lines must end in LF or CR LF"
+      :zero_in_comment => "the comment has a zero byte in it, so the list may be damaged"
       :not_five_fields => "expected a name, a period, a deadline, a cost and a stack size"
       :unprintable_name => "the name must be printable UTF-8, with no kind of space"
       :repeated_name(first_line) => "the name was already used on line {first_line}"
@@ -77,7 +79,13 @@ pub fn parse(input: [u8]) -> TaskList {
   claim if succeeds { not input.has(0) }
 
   var tasks = List<Task>(), names = List<Text>(), first_lines = Map<Text, Int>(), number = 0
-  for line in (input.strip_prefix(byte_order_mark) else input).split('\n') {
+  body = input.strip_prefix(byte_order_mark) else input
+  proof zero_is_in_a_line(body)
+  for line in body.split('\n') {
+    invariant if input.has(0) {
+      any unread in _rest.remaining() { unread.has(0) }
+    }
+
     number += 1
     (content, comment) = line.cut('#')
     if comment is some(text) and has_line_break(text) {
@@ -85,21 +93,33 @@ pub fn parse(input: [u8]) -> TaskList {
     }
 
     fields = content.words().list()
-    if fields.is_empty() { continue }
+    if not fields.is_empty() {
+      (name, task) = parse_task(fields, tasks.size) catch problem {
+        fail Invalid.line(number, problem)
+      }
 
-    (name, task) = parse_task(fields, tasks.size) catch problem {
-      fail Invalid.line(number, problem)
+      key = as_seen(name)
+      if first_lines.get(key) is some(first) { fail Invalid.line(number, :repeated_name(first)) }
+      first_lines[key] = number
+      names.push(name)
+      tasks.push(task)
     }
 
-    key = as_seen(name)
-    if first_lines.get(key) is some(first) { fail Invalid.line(number, :repeated_name(first)) }
-    first_lines[key] = number
-    names.push(name)
-    tasks.push(task)
+    // A zero byte in a field has already been refused, as a mistake in that field.
+    if line.has(0) { fail Invalid.line(number, :zero_in_comment) }
   }
 
   if tasks.all(task => task.is_handler()) { fail Invalid.no_tasks }
   TaskList { tasks, names }
+}
+
+proof fn zero_is_in_a_line(text: [u8]) {
+  claim if text.has(0) {
+    any line in text.parts('\n') { line.has(0) }
+  }
+
+  end = text.find_or_end('\n')
+  if end < text.size { zero_is_in_a_line(text[end + 1..]) }
 }
 
 // An editor may show what follows the break as a line of its own, so it could be a task.

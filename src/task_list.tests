@@ -93,6 +93,21 @@ test "a comment may end in extra CRs, or have the byte that Windows uses for an 
   expect parse(concat(["a 1 1 1 1 # x\r\r\n# ", [0x85], " y\nb 1 1 1 1 # z\r"])).tasks.size == 2
 }
 
+test "a zero byte is blamed on the comment only if the line has no other mistake" {
+  expect parse("\u{0} # \u{0}") fails :line(1, :not_five_fields)
+  expect parse("a\u{0} 1 1 1 1 # \u{0}") fails :line(1, :unprintable_name)
+  expect parse("a 1 1 1\u{0} 1 # \u{0}") fails :line(1, :bad_time(:cost))
+  expect parse("a 1 1 1 1\u{0} # \u{0}") fails :line(1, :bad_stack)
+  expect parse("a 1 1 1 1 irq=1\u{0} # \u{0}") fails :line(1, :bad_level)
+  expect parse("a 1 1 1 1 # \u{0}\rb") fails :line(1, :break_in_comment)
+  expect parse("a 1 1 1 1\na 1 1 1 1 # \u{0}") fails :line(2, :repeated_name(1))
+}
+
+test "a zero byte in a comment comes before a later line's mistake, or a lack of tasks" {
+  expect parse("# \u{0}\na 1 1") fails :line(1, :zero_in_comment)
+  expect parse("\n#\u{0}") fails :line(2, :zero_in_comment)
+}
+
 test "a time that's out of range is refused, and its column is named" {
   bad = each("0", "-1", "+1", "1.5", "1ms", "1000000000000001", "99999999999999999999")
   expect parse("a {bad} 1 1 1") fails :line(1, :bad_time(:period))
