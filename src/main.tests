@@ -256,6 +256,47 @@ test "zero bytes that begin in a comment don't hide the lines that they cover" w
   })
 }
 
+fn cut_short_warning(line: Int) -> Text {
+  "thresholds: warning: line {line} has no line ending, so the list may be cut short\n"
+}
+
+test "a list that stops before a handler's level gets a warning with its report" with scenarios {
+  with_tool(() => {
+    stdout = """
+      Every deadline is met, at a processor load of 8.1%.
+      Pairs of tasks in which one can preempt the other: 0 of 1
+      Sum of all the stack sizes: 1120 bytes
+      Stack requirement: 1024 bytes
+
+      task  priority  threshold  blocking  response  simulated  deadline
+      adc          1          1       120       140        140       250
+      log          0          1         0       140        140    100000
+
+      The heaviest chain, in which each task is preempted by the next:
+      task  frame  total
+      log    1024   1024
+
+      Simulated 5 jobs in 3 runs, and none missed its deadline.
+      Deepest simulated stack: 1024 bytes
+
+      """
+
+    expect run_command("--runs 0", input: "log 100000 100000 120 1024\nadc 250 250 20 96")
+      == CommandResult { stdout, stderr: cut_short_warning(2) }
+  })
+}
+
+test "the warning comes before a refusal, even for a last line that has no task" with scenarios {
+  with_tool(() => {
+    cause = "the processor's load is over 100% (about 105.0%)"
+    refused = refusal(1, "no setting meets every deadline, since {cause}")
+    for last_line in ["# the hand", "  ", "\r"] {
+      expect run_command("", input: "meter 10 10 6 100\nlog 20 20 9 32\n\n{last_line}")
+        == CommandResult { ..refused, stderr: cut_short_warning(4) + refused.stderr }
+    }
+  })
+}
+
 test "impossible tasks exit with 1, and say why" with scenarios {
   with_tool(() => {
     since = "no setting meets every deadline, since"
