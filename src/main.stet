@@ -44,6 +44,11 @@ fn main() -> u8 {
       and (last simulation.confirm(proposed, _) returned seen and seen == simulated)
   }
 
+  // A list that may be cut short never gets settings in silence.
+  claim before report.text(_, _, _, _) {
+    last read_input returned bytes and (bytes.last() == '\n' or Log.line called)
+  }
+
   claim before report_failure(failure, _) {
     if failure is :impossible {
       last task_list.parse returned parsed and propose(parsed, _, _) failed Impossible(_)

@@ -297,6 +297,31 @@ test "the warning comes before a refusal, even for a last line that has no task"
   })
 }
 
+test "a list that's cut anywhere inside a line is bad input, or else gets a warning first"
+    with scenarios {
+  with_tool(() => {
+    // With its last line, the list has no solution.
+    lines = ["# meter\n", "log 900 900 12 1024 # x\r\n", "adc 25 25 2 96 irq=12\n", "b 9 1 2 16\n"]
+    var whole_lines = "", exit_codes = Set<Int>()
+    for index, line in lines {
+      for size in 1..line.size {
+        input = whole_lines + line[..size]
+        for options in ["--runs 0", "--max-steps 1"] {
+          var expected = run_command(options, input: input + "\n")
+          expect not expected.stderr.contains("warning")
+          if expected.exit_code != 2 { expected.stderr.insert(0, cut_short_warning(index + 1)) }
+          expect run_command(options, input: input) == expected
+          exit_codes.add(expected.exit_code)
+        }
+      }
+
+      whole_lines.add(line)
+    }
+
+    expect exit_codes.keys().sorted() == [0, 1, 2, 4]
+  })
+}
+
 test "impossible tasks exit with 1, and say why" with scenarios {
   with_tool(() => {
     since = "no setting meets every deadline, since"
