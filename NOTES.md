@@ -14,7 +14,7 @@
 8. No threshold ever delays a handler, and the search never changes a handler's level.
 9. With a margin, I'm told `yes` exactly when, under the printed settings, no task or handler would miss its deadline with the grown costs.
 10. With a margin too, the printed settings meet every deadline with the costs as listed.
-11. A list with a zero byte anywhere never gets settings.
+11. A list with a zero byte anywhere never gets settings, and one that doesn't end in LF never gets them without a warning.
 
 ## Other rules
 - There's one processor and one stack. A job runs to its end without waiting for anything, and holds its whole frame from its start until then.

@@ -58,6 +58,10 @@ fn main() -> u8 {
   options = cli.read<Options>("thresholds") catch e { return cli.report(e) }
   input = read_input(options.file) catch e { return report_failure(:bad_input, "{e}") }
   list = task_list.parse(input) catch e { return report_failure(:bad_input, "{e}") }
+  if task_list.unended_line(input) is some(number) {
+    print_message("warning: line {number} has no line ending, so the list may be cut short")
+  }
+
   (best, growth) = propose(list, options.margin, options.max_steps) catch e {
     return match e {
       Impossible(reason) => report_failure(:impossible, why_impossible(list, reason))
@@ -173,5 +177,8 @@ fn why_undecided(reason: GaveUp) -> Text {
 
 // Prints the message on standard error, and returns the exit code.
 fn report_failure(failure: Failure, message: Str) -> u8 {
-  io.report(failure.exit_code, "thresholds: {system.unquoted_line(message)}")
+  print_message(message)
+  failure.exit_code
 }
+
+fn print_message(message: Str) { Log.line("thresholds: {system.unquoted_line(message)}") }

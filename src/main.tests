@@ -53,6 +53,7 @@ test "handlers add their frames to the requirement, and get a table of their own
       uart 1000 500 30 64 irq=1
       meter 20000 20000 150 512
       log 100000 100000 120 1024
+
       """
 
     stdout = """
@@ -96,6 +97,7 @@ test "handlers that share a level block each other, and only the heaviest is in 
       spi 150 100 9 200 irq=3
       tick 50 50 2 0 irq=0
       log 2000 2000 100 1024
+
       """
 
     stdout = """
@@ -136,6 +138,7 @@ test "a handler's time can force one task to preempt another" with scenarios {
       fast 100 50 20 100
       slow 200 200 28 400
       adc 25 25 2 32 irq=0
+
       """
 
     stdout = """
@@ -172,6 +175,7 @@ test "a handler's jobs can queue up behind another of its level" with scenarios 
       rx 10 25 4 40 irq=1
       dma 50 50 13 72 irq=1
       work 100 100 10 300
+
       """
 
     stdout = """
@@ -325,11 +329,11 @@ test "a list that's cut anywhere inside a line is bad input, or else gets a warn
 test "impossible tasks exit with 1, and say why" with scenarios {
   with_tool(() => {
     since = "no setting meets every deadline, since"
-    expect run_command("", input: "a 2 9 1 0\nb 4 9 3 0")
+    expect run_command("", input: "a 2 9 1 0\nb 4 9 3 0\n")
       == refusal(1, "{since} the processor's load is over 100% (about 125.0%)")
-    expect run_command("", input: "a 9 2 3 0\nb 9 9 1 0")
+    expect run_command("", input: "a 9 2 3 0\nb 9 9 1 0\n")
       == refusal(1, "{since} a costs more than its deadline")
-    expect run_command("", input: "a 99 5 3 0\nb 99 99 1 0\nc 99 5 3 0")
+    expect run_command("", input: "a 99 5 3 0\nb 99 99 1 0\nc 99 5 3 0\n")
       == refusal(1, "{since} none of these can be below all the others: a, c")
   })
 }
@@ -343,8 +347,10 @@ test "with handlers, the load is blamed first, then late handlers, and then task
 
     blocked = "job 1000 1000 10 100\nadc 100 20 5 32 irq=1\nflash 1000 1000 16 64 irq=1\n"
     expect run_command("", input: blocked) == refusal(1, "{since} these handlers can be late: adc")
-    expect run_command("", input: "job 9 1 2 0\na 9 1 1 0 irq=0\nb 9 1 1 0 irq=0\nc 9 1 2 0 irq=7")
-      == refusal(1, "{since} these handlers can be late: c, a, b")
+    expect run_command(
+      "",
+      input: "job 9 1 2 0\na 9 1 1 0 irq=0\nb 9 1 1 0 irq=0\nc 9 1 2 0 irq=7\n",
+    ) == refusal(1, "{since} these handlers can be late: c, a, b")
 
     adc = "adc 50 50 3 32 irq=0\n"
     expect run_command("", input: "job 100 12 10 100\n{adc}")
@@ -353,7 +359,7 @@ test "with handlers, the load is blamed first, then late handlers, and then task
       == refusal(1, "{since} job is late with only the handlers above it")
     expect run_command("", input: "job 100 9 10 100\n{adc}")
       == refusal(1, "{since} job costs more than its deadline")
-    expect run_command("", input: "a 99 8 3 0\n{adc}b 99 99 1 0\nc 99 8 3 0")
+    expect run_command("", input: "a 99 8 3 0\n{adc}b 99 99 1 0\nc 99 8 3 0\n")
       == refusal(1, "{since} none of these can be below all the others: a, c")
   })
 }
@@ -414,6 +420,7 @@ test "an analysis that can't finish exits with 4" with scenarios {
     half_each = """
       a 200000000000002 1000000000000000 100000000000001 0
       b 200000000000000 1000000000000000 100000000000000 0
+
       """
 
     expect run_command("", input: half_each)
@@ -427,6 +434,7 @@ test "a margin can add a preemption that the listed costs don't call for" with s
       fast 100 50 20 100
       slow 200 200 30 400
       crypto 400 400 5 1024
+
       """
 
     stdout = """
@@ -473,6 +481,7 @@ test "the example meter has room for 10% in the same stack" with scenarios {
       dlms_server   500000     400000     28000   2048
       encryption    1000000    600000     45000   1536
       load_profile  900000000  5000000    60000   1024
+
       """
 
     stdout = """
@@ -517,6 +526,7 @@ test "a cost may grow to exactly its deadline" with scenarios {
   with_tool(() => {
     input = """
       job 200 110 100 256
+
       """
 
     stdout = """
@@ -547,6 +557,7 @@ test "the answer is no if a handler's cost, rounded up, would make it late" with
     input = """
       job 100 100 10 256
       adc 50 3 3 32 irq=1
+
       """
 
     stdout = """
@@ -583,6 +594,7 @@ test "a handler's growth can force one task to preempt another" with scenarios {
       slow 300 300 20 200
       crypto 400 400 10 1024
       adc 100 100 10 32 irq=0
+
       """
 
     stdout = """
@@ -619,6 +631,7 @@ test "a margin that would overload the processor gets the usual settings" with s
     input = """
       meter 100 100 30 512
       log 200 200 50 1024
+
       """
 
     stdout = """
@@ -663,7 +676,7 @@ test "a margin that isn't a whole number from 1 to 100 exits with 2" with scenar
 test "a margin never adds to the stack requirement" with scenarios {
   with_tool(() => {
     // For 10%, fast has to preempt slow. That's only free if its frame is empty.
-    slow = "\nslow 200 200 30 400"
+    slow = "\nslow 200 200 30 400\n"
     expect run_command("--margin 10", input: "fast 100 50 20 0{slow}").stdout
       .contains("Stack requirement: 400 bytes\nCosts can grow by 10%: yes\n")
 
@@ -681,7 +694,7 @@ fn without_room(input: Str, percent: Int) -> CommandResult {
 
 test "a cost that grows past the longest time gets a no" with scenarios {
   with_tool(() => {
-    input = "job 1000000000000000 1000000000000000 999999999999999 8"
+    input = "job 1000000000000000 1000000000000000 999999999999999 8\n"
     expect run_command("--margin 1", input: input) == without_room(input, 1)
   })
 }
@@ -693,9 +706,9 @@ test "a margin changes no refusal" with scenarios {
       == refusal(1, "{since} the processor's load is over 100% (about 105.0%)")
 
     // Once they're grown, both of these would be refused for another reason.
-    expect run_command("--margin 50", input: "job 100 12 10 100\nadc 50 50 3 32 irq=0")
+    expect run_command("--margin 50", input: "job 100 12 10 100\nadc 50 50 3 32 irq=0\n")
       == refusal(1, "{since} job is late with only the handlers above it")
-    expect run_command("--margin 1", input: "job 99 99 1 0\na 99 3 1 0 irq=0\nb 99 1 2 0 irq=1")
+    expect run_command("--margin 1", input: "job 99 99 1 0\na 99 3 1 0 irq=0\nb 99 1 2 0 irq=1\n")
       == refusal(1, "{since} these handlers can be late: b")
 
     expect run_command("in --max-steps 2 --margin 100") == run_command("in --max-steps 2")
@@ -707,14 +720,14 @@ test "giving up on the grown list exits with 4, unless the list is refused anywa
   with_tool(() => {
     // At double the cost, rx has a hundred jobs in its busy period.
     irqs = "rx 5 999 2 0 irq=1\ndma 9999 9999 50 0 irq=1\n"
-    input = "{irqs}job 9999 9999 2 0"
+    input = "{irqs}job 9999 9999 2 0\n"
     expect run_command("--max-steps 100", input: input).exit_code == 0
     expect run_command("--margin 100", input: input).stdout.contains("by 100%: yes\n")
 
     since = "can't tell whether the deadlines can be met, since a busy period"
     expect run_command("--max-steps 100 --margin 100", input: input)
       == refusal(4, "{since} takes more steps to analyze than --max-steps allows")
-    expect run_command("--max-steps 100 --margin 100", input: "{irqs}job 9999 1 2 0")
+    expect run_command("--max-steps 100 --margin 100", input: "{irqs}job 9999 1 2 0\n")
       == refusal(1, "no setting meets every deadline, since job costs more than its deadline")
   })
 }

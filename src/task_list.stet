@@ -122,6 +122,12 @@ proof fn zero_is_in_a_line(text: [u8]) {
   if end < text.size { zero_is_in_a_line(text[end + 1..]) }
 }
 
+// Returns the number of the last line, if it has no line ending.
+pub fn unended_line(input: [u8]) -> Int? {
+  if input.last() == '\n' { return none }
+  input.count(byte => byte == '\n') + 1
+}
+
 // An editor may show what follows the break as a line of its own, so it could be a task.
 fn has_line_break(comment: [u8]) -> Bool {
   comment.trim_end().utf8_lossy().char_list().any(c => {
