@@ -364,6 +364,39 @@ test "with handlers, the load is blamed first, then late handlers, and then task
   })
 }
 
+test "the tasks that cost more than their deadlines are named, and no others" with scenarios {
+  with_tool(() => {
+    since = "no setting meets every deadline, since"
+    expect run_command("", input: "fast 100 100 10 100\nslow 1000 150 200 400\n")
+      == refusal(1, "{since} slow costs more than its deadline")
+
+    // Only the margin would take edge past its deadline.
+    input = """
+      slow 1000 150 200 400
+      edge 100 10 10 100
+      relay 500 20 21 64
+      adc 250 250 20 96 irq=2
+      tariff 2000 90 91 448
+
+      """
+
+    expect run_command("--margin 10", input: input)
+      == refusal(1, "{since} these tasks cost more than their deadlines: slow, relay, tariff")
+  })
+}
+
+test "such a task is blamed after the load and the handlers, but before giving up" with scenarios {
+  with_tool(() => {
+    since = "no setting meets every deadline, since"
+    expect run_command("", input: "job 10 5 11 100\n")
+      == refusal(1, "{since} the processor's load is over 100% (about 110.0%)")
+    expect run_command("", input: "job 100 5 6 100\nadc 100 5 7 32 irq=1\n")
+      == refusal(1, "{since} these handlers can be late: adc")
+    expect run_command("--max-steps 2", input: "{three_tasks}typo 900 1 2 0\n")
+      == refusal(1, "{since} typo costs more than its deadline")
+  })
+}
+
 // The search is the judge, since it's proved to say that only if no setting would do.
 test "the tasks that the reason names are impossible even without the others" {
   var sizes = Set<Int>()
