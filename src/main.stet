@@ -96,6 +96,12 @@ fn propose(list: TaskList, wanted: Percent?, max_steps: Size) -> (Plan, Growth?)
       and solution.no_solution_needs_less(list.tasks, result.0.heaviest.bytes)
   }
 
+  // When tasks are blamed and any costs more than its deadline, exactly those that do are named.
+  spec too_costly = list.tasks.filter(task => not task.is_handler() and task.cost > task.deadline)
+  claim if fails Impossible(reason) and not too_costly.is_empty() {
+    search.blamed_tasks(reason).is_empty() or search.blamed_tasks(reason) == too_costly
+  }
+
   // There's an answer just for the margin that's wanted, and it's true of the plan's own settings.
   claim if succeeds { result.1?.percent == wanted }
   claim if succeeds and result.1 is some(answer) {

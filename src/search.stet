@@ -43,6 +43,14 @@ pub type Impossible =
   | late_handlers(List<Task>)       // the most urgent is first
   | none_can_be_lowest(List<Task>)  // whichever of these is below the others, a deadline is missed
 
+// The tasks that a reason names. Handlers don't count.
+pub spec fn blamed_tasks(reason: Impossible) -> [Task] {
+  match reason {
+    :overloaded | :late_handlers(_) => []
+    :none_can_be_lowest(tasks) => tasks
+  }
+}
+
 type Search {
   ranked_handlers: Settings,
   preemptors: List<BitSet>,  // for each task's id, the ids of those that are known to preempt it
