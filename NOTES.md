@@ -15,6 +15,7 @@
 9. With a margin, I'm told `yes` exactly when, under the printed settings, no task or handler would miss its deadline with the grown costs.
 10. With a margin too, the printed settings meet every deadline with the costs as listed.
 11. A list with a zero byte anywhere never gets settings, and one that doesn't end in LF never gets them without a warning.
+12. When tasks are blamed and any costs more than its deadline, exactly those that do are named.
 
 ## Other rules
 - There's one processor and one stack. A job runs to its end without waiting for anything, and holds its whole frame from its start until then.
@@ -36,5 +37,6 @@
 - The handlers' table has the highest level first, and each level in listed order. A list without handlers has no such table.
 - Above the tasks, the printed chain has the heaviest handler of each level, lowest level first. A tie goes to the first listed.
 - A task or handler whose stack size is 0 is left out of the printed chain.
-- A refusal gives the first reason that applies: a load over 100%, then every handler that can be late, in the table's order, and then the tasks that are in each other's way. A task that's blamed alone either costs more than its deadline, or is late with only the handlers above it.
+- A refusal gives the first reason that applies: a load over 100%, then every handler that can be late, in the table's order, then every task that costs more than its deadline, in listed order, and then the tasks that are in each other's way, or one that's late with only the handlers above it.
+- A task that costs more than its deadline is blamed even where the analysis of the tasks would give up. A cost that equals its deadline doesn't count, nor does one that only a margin takes past it.
 - If the analysis gives up on any handler, the exit code is 4 even if another is known to be late, since a refusal has to name them all.

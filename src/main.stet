@@ -150,6 +150,7 @@ fn find_plan(list: TaskList, max_steps: Size) -> Plan {
       and solution.breaks_ties(list.tasks, result.settings.tasks, result.settings.thresholds)
   }
 
+  search.check_costs(list.tasks, max_steps)
   settings = search.fewest_preemptions(list.tasks, max_steps)
   plan.check(settings, max_steps) else panic("the search chose settings that miss a deadline")
 }
@@ -160,9 +161,8 @@ fn why_impossible(list: TaskList, reason: Impossible) -> Text {
       "the processor's load is over 100% (about {load.percent(list.tasks).to_fixed(1)}%)"
     }
     :late_handlers(late) => "these handlers can be late: {names(list, late)}"
-    :none_can_be_lowest([task]) if task.cost > task.deadline => {
-      "{list.name(task)} costs more than its deadline"
-    }
+    :too_costly([task]) => "{list.name(task)} costs more than its deadline"
+    :too_costly(tasks) => "these tasks cost more than their deadlines: {names(list, tasks)}"
     :none_can_be_lowest([task]) => "{list.name(task)} is late with only the handlers above it"
     :none_can_be_lowest(tasks) => "none of these can be below all the others: {names(list, tasks)}"
   }

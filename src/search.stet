@@ -40,14 +40,15 @@ import ./task_list { Task }
 // Why no setting meets every deadline.
 pub type Impossible =
   | overloaded
-  | late_handlers(List<Task>)       // the most urgent is first
+  | late_handlers(List<Task>)  // the most urgent is first
+  | too_costly(List<Task>)  // each costs more than its deadline, and they're in listed order
   | none_can_be_lowest(List<Task>)  // whichever of these is below the others, a deadline is missed
 
 // The tasks that a reason names. Handlers don't count.
 pub spec fn blamed_tasks(reason: Impossible) -> [Task] {
   match reason {
     :overloaded | :late_handlers(_) => []
-    :none_can_be_lowest(tasks) => tasks
+    :too_costly(tasks) | :none_can_be_lowest(tasks) => tasks
   }
 }
 
@@ -78,12 +79,7 @@ pub fn fewest_preemptions(tasks: [Task], max_steps: Size) -> Settings {
   claim if succeeds { is_sustainable(result.tasks) }
   claim terminates
 
-  if load.is_overloaded(tasks) {
-    proof overload_has_no_solution(tasks)
-    fail Impossible.overloaded
-  }
-
-  ranked_handlers = handlers.rank(tasks.filter(task => task.is_handler()))
+  ranked_handlers = check_load_and_handlers(tasks, max_steps)
   by_deadline =
     tasks.filter(task => not task.is_handler()).sorted_by(task => (task.deadline, task.id))
 
@@ -91,12 +87,6 @@ pub fn fewest_preemptions(tasks: [Task], max_steps: Size) -> Settings {
   proof order_is_ignored(tasks, all)
   proof rest_is_sustainable(tasks, by_deadline, ranked_handlers.tasks)
   proof parts_are_apart(tasks, by_deadline, ranked_handlers.tasks)
-
-  late = plan.late_tasks(ranked_handlers, max_steps)
-  if not late.is_empty() {
-    proof late_handler_has_no_solution(tasks, ranked_handlers)
-    fail Impossible.late_handlers(late)
-  }
 
   preemptors = List.filled(tasks.size, BitSet.new())
   var search = Search { ranked_handlers, preemptors, max_steps }
@@ -110,6 +100,50 @@ pub fn fewest_preemptions(tasks: [Task], max_steps: Size) -> Settings {
     if search.preemptions == known { return settings }
     proof fewer_pairs_are_unknown(search.preemptors, earlier, by_deadline)
   }
+}
+
+// Fails if any task costs more than its deadline. The search finds no settings for such a list
+// either, but it may blame other tasks, or give up.
+pub fn check_costs(tasks: [Task], max_steps: Size) {
+  proved require has_no_repeats(tasks)
+
+  claim if fails Impossible(_) { not has_solution(tasks) }
+
+  too_costly = tasks.filter(task => not task.is_handler() and task.cost > task.deadline)
+  if too_costly.is_empty() { return }
+
+  _ = check_load_and_handlers(tasks, max_steps)  // Those reasons come first.
+  proof costly_task_has_no_solution(tasks, too_costly[0])
+  fail Impossible.too_costly(too_costly)
+}
+
+// Returns the handlers' settings, unless the processor is overloaded or one of them can be late.
+fn check_load_and_handlers(tasks: [Task], max_steps: Size) -> Settings {
+  proved require has_no_repeats(tasks)
+
+  claim if fails Impossible(reason) { not has_solution(tasks) and blamed_tasks(reason).is_empty() }
+  claim if succeeds {
+    is_sustainable(tasks) and keeps_levels(result) and meets_deadlines(result)
+  }
+
+  claim if succeeds {
+    is_permutation(result.tasks, tasks.filter(task => task.is_handler()))
+  }
+
+  if load.is_overloaded(tasks) {
+    proof overload_has_no_solution(tasks)
+    fail Impossible.overloaded
+  }
+
+  ranked = handlers.rank(tasks.filter(task => task.is_handler()))
+  proof rest_is_sustainable(tasks, tasks.filter(task => not task.is_handler()), ranked.tasks)
+  late = plan.late_tasks(ranked, max_steps)
+  if not late.is_empty() {
+    proof late_handler_has_no_solution(tasks, ranked)
+    fail Impossible.late_handlers(late)
+  }
+
+  ranked
 }
 
 fn Search.round(edit self, by_deadline: [Task]) -> Settings {

@@ -41,6 +41,20 @@ proof fn overload_has_no_solution(tasks: [Task]) {
   }
 }
 
+proof fn costly_task_has_no_solution(tasks: [Task], task: Task) {
+  require tasks.has(task), task.cost > task.deadline
+
+  claim not has_solution(tasks)
+
+  prove every other: Settings { not is_solution(other, tasks) } by {
+    if is_solution(other, tasks) {
+      priority = priority_in(other, task)
+      prove meets_deadline(other, priority)
+      prove not analysis.job_responds_within(task, rivals_of(other, priority), 0, task.deadline)
+    }
+  }
+}
+
 // The index of the one of these tasks that has the lowest priority.
 spec fn lowest_in(settings: Settings, tasks: [Task]) -> Int {
   require tasks.size > 0
