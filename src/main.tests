@@ -765,6 +765,52 @@ test "giving up on the grown list exits with 4, unless the list is refused anywa
   })
 }
 
+test "giving up on a margin doesn't blame the list, unless it gives up on that too" with scenarios {
+  with_tool(() => {
+    as_listed = "the deadlines can be met as listed, but can't tell whether costs can grow by 100%"
+    since = "since a busy period takes more steps to analyze than --max-steps allows"
+
+    // The answer is the same where the margin takes d past its deadline.
+    for deadline in [81680, 2000] {
+      input = """
+        a 8072 80720 1009 100
+        b 8104 81040 1013 100
+        c 8152 81520 1019 100
+        d 8168 {deadline} 1021 100
+
+        """
+
+      expect run_command("--margin 100 --max-steps 100000", input: input)
+        == refusal(4, "{as_listed}, {since}")
+    }
+
+    full_load = """
+      a 8072 80720 2018 100
+      b 8104 81040 2026 100
+      c 8152 81520 2038 100
+      d 8168 81680 2042 100
+
+      """
+
+    expect run_command("--margin 10 --max-steps 100000", input: full_load)
+      == refusal(4, "can't tell whether the deadlines can be met, {since}")
+  })
+}
+
+test "a busy period that a margin makes too long doesn't blame the list" with scenarios {
+  with_tool(() => {
+    input = """
+      a 200000000000010 1000000000000000 80000000000004 0
+      b 200000000000000 1000000000000000 80000000000000 0
+
+      """
+
+    as_listed = "the deadlines can be met as listed, but can't tell whether costs can grow by 25%"
+    expect run_command("--margin 25", input: input)
+      == refusal(4, "{as_listed}, since a busy period lasts more than 1000000000000000000 ticks")
+  })
+}
+
 // How the settings for a margin came about.
 type Choice = usual_has_room | changed | needs_more_stack | no_setting_has_room
 
