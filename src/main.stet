@@ -102,6 +102,9 @@ fn propose(list: TaskList, wanted: Percent?, max_steps: Size) -> (Plan, Growth?)
     search.blamed_tasks(reason).is_empty() or search.blamed_tasks(reason) == too_costly
   }
 
+  // The listed deadlines are only in doubt if they would be without a margin.
+  claim (fails GaveUp(_)) == (find_plan(list, max_steps) failed GaveUp(_))
+
   // There's an answer just for the margin that's wanted, and it's true of the plan's own settings.
   claim if succeeds { result.1?.percent == wanted }
   claim if succeeds and result.1 is some(answer) {
