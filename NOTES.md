@@ -26,7 +26,7 @@
 - The usual settings leave only the preemptions that no working setting can avoid, even where removing one saves no stack. So they don't depend on the stack sizes.
 - Where several tasks could take a priority in the usual settings, the lower one goes to the longer deadline, and then to the task that's listed later.
 - A cost that grows past 10^15 isn't bad input. It's longer than any deadline, so the answer is `no`.
-- With `--margin`, the list is first judged as it's listed. If the analysis then gives up on the grown list, or on the listed costs under its settings, the message is the same as for any other list, and the exit code is 4.
+- With `--margin`, the list is first judged as it's listed. If the analysis then gives up on the grown list, or on the listed costs under its settings, the message says that the deadlines can be met as listed, and that only the margin is in doubt. The exit code is 4, with no report.
 - Times are from 1 to 10^15, and stack sizes from 0 to 2^32 - 1, so that the arithmetic fits in 64 bits. For the same reason, the analysis gives up on a busy period of more than 10^18.
 - Lines end in LF or CR LF. A comment that runs on past any other line break, such as a bare CR, is bad input, since it could hide a task.
 - Only the first bad line is reported. A zero byte in its comment is blamed only if the line has no other mistake.

@@ -66,6 +66,7 @@ fn main() -> u8 {
     return match e {
       Impossible(reason) => report_failure(:impossible, why_impossible(list, reason))
       GaveUp(reason) => report_failure(:undecided, why_undecided(reason))
+      MarginUndecided(reason) => report_failure(:undecided, why_margin_undecided(reason))
     }
   }
 
@@ -82,6 +83,9 @@ fn read_input(file: cli.FileOrDash?) -> List<u8> {
   reader = io.reader_or_stdin(file?.path())
   reader.read_all()
 }
+
+// The list has settings, but the analysis gave up on finding room for its costs to grow.
+data MarginUndecided { percent: Percent, cause: GaveUp }
 
 // Returns the plan to print, and if a margin is wanted, whether it has that room.
 fn propose(list: TaskList, wanted: Percent?, max_steps: Size) -> (Plan, Growth?) {
@@ -104,6 +108,9 @@ fn propose(list: TaskList, wanted: Percent?, max_steps: Size) -> (Plan, Growth?)
 
   // The listed deadlines are only in doubt if they would be without a margin.
   claim (fails GaveUp(_)) == (find_plan(list, max_steps) failed GaveUp(_))
+  claim if fails MarginUndecided(undecided) {
+    solution.has_solution(list.tasks) and undecided.percent == wanted
+  }
 
   // There's an answer just for the margin that's wanted, and it's true of the plan's own settings.
   claim if succeeds { result.1?.percent == wanted }
@@ -129,7 +136,10 @@ fn propose(list: TaskList, wanted: Percent?, max_steps: Size) -> (Plan, Growth?)
   percent = wanted else return (usual, none)
 
   // The least stack comes first, so a margin may not add to it (rule 7 in NOTES.md).
-  roomy = margin.plan_with_room(list, percent, usual.heaviest.bytes, max_steps)
+  roomy = margin.plan_with_room(list, percent, usual.heaviest.bytes, max_steps) catch cause {
+    fail MarginUndecided { percent, cause }
+  }
+
   growth = Growth { percent, fits: roomy is not none }
   (roomy else usual, growth)
 }
@@ -176,12 +186,19 @@ fn why_impossible(list: TaskList, reason: Impossible) -> Text {
 fn names(list: TaskList, tasks: [Task]) -> Text { tasks.map(task => list.name(task)).join(", ") }
 
 fn why_undecided(reason: GaveUp) -> Text {
-  cause = match reason {
-    :too_many_steps => "takes more steps to analyze than --max-steps allows"
-    :too_long => "lasts more than {analysis.max_busy_ticks} ticks"
-  }
+  "can't tell whether the deadlines can be met, since {why_gave_up(reason)}"
+}
 
-  "can't tell whether the deadlines can be met, since a busy period {cause}"
+fn why_margin_undecided(reason: MarginUndecided) -> Text {
+  doubt = "can't tell whether costs can grow by {reason.percent}%"
+  "the deadlines can be met as listed, but {doubt}, since {why_gave_up(reason.cause)}"
+}
+
+fn why_gave_up(reason: GaveUp) -> Text {
+  match reason {
+    :too_many_steps => "a busy period takes more steps to analyze than --max-steps allows"
+    :too_long => "a busy period lasts more than {analysis.max_busy_ticks} ticks"
+  }
 }
 
 // Prints the message on standard error, and returns the exit code.

@@ -757,7 +757,8 @@ test "giving up on the grown list exits with 4, unless the list is refused anywa
     expect run_command("--max-steps 100", input: input).exit_code == 0
     expect run_command("--margin 100", input: input).stdout.contains("by 100%: yes\n")
 
-    since = "can't tell whether the deadlines can be met, since a busy period"
+    doubt = "can't tell whether costs can grow by 100%"
+    since = "the deadlines can be met as listed, but {doubt}, since a busy period"
     expect run_command("--max-steps 100 --margin 100", input: input)
       == refusal(4, "{since} takes more steps to analyze than --max-steps allows")
     expect run_command("--max-steps 100 --margin 100", input: "{irqs}job 9999 1 2 0\n")
