@@ -30,8 +30,10 @@ expect_exit 2 "$PROGRAM" missing
 expect_text err 'no such file or folder'
 
 if [ -c /dev/full ]; then
-  expect_exit 3 sh -c '"$PROGRAM" in > /dev/full'
-  expect_text err 'the output is incomplete'
+  for argument in in --help -h; do
+    expect_exit 3 sh -c '"$PROGRAM" "$1" > /dev/full' sh "$argument"
+    expect_text err 'thresholds: the output is incomplete'
+  done
 fi
 
 expect_exit 0 "$PROGRAM" --help
