@@ -55,6 +55,11 @@ fn main() -> u8 {
     }
   }
 
+  // It only exits with 0 once its output is known to have been written, and otherwise says so by 3.
+  claim Exit.quit never called
+  claim (result == 0) == (io.with_stdout returned _)
+  claim (result == 3) == (io.with_stdout failed)
+
   options = cli.read<Options>("thresholds") catch e { return cli.report(e) }
   input = read_input(options.file) catch e { return report_failure(:bad_input, "{e}") }
   list = task_list.parse(input) catch e { return report_failure(:bad_input, "{e}") }
