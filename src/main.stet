@@ -60,7 +60,11 @@ fn main() -> u8 {
   claim (result == 0) == (io.with_stdout returned _)
   claim (result == 3) == (io.with_stdout failed)
 
-  options = cli.read<Options>("thresholds") catch e { return cli.report(e) }
+  options = cli.read<Options>("thresholds", prints_help: false) catch e {
+    if e.reason is not :help { return cli.report(e) }
+    return print_output(e.help.map(line => line.unquoted() + "\n").join(""))
+  }
+
   input = read_input(options.file) catch e { return report_failure(:bad_input, "{e}") }
   list = task_list.parse(input) catch e { return report_failure(:bad_input, "{e}") }
   if task_list.unended_line(input) is some(number) {
@@ -77,11 +81,7 @@ fn main() -> u8 {
 
   effort = Effort { random_runs: options.runs, seed: options.seed, max_jobs: options.max_jobs }
   outcome = simulation.confirm(best, effort)
-  io.with_stdout(add => add(report.text(list, best, growth, outcome))) catch e {
-    return report_failure(:lost_output, "the output is incomplete: {e}")
-  }
-
-  0
+  print_output(report.text(list, best, growth, outcome))
 }
 
 fn read_input(file: cli.FileOrDash?) -> List<u8> {
@@ -204,6 +204,15 @@ fn why_gave_up(reason: GaveUp) -> Text {
     :too_many_steps => "a busy period takes more steps to analyze than --max-steps allows"
     :too_long => "a busy period lasts more than {analysis.max_busy_ticks} ticks"
   }
+}
+
+// Prints the text on standard output, and returns the exit code.
+fn print_output(text: Str) -> u8 {
+  io.with_stdout(add => add(text)) catch e {
+    return report_failure(:lost_output, "the output is incomplete: {e}")
+  }
+
+  0
 }
 
 // Prints the message on standard error, and returns the exit code.

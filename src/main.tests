@@ -852,6 +852,15 @@ test "with a margin, the settings are on time, and the answer is the model's" {
   for choice in Choice.all { expect choices.count(made => made == choice) > 20 }
 }
 
+test "the help is printed in whole lines, on standard output" with scenarios {
+  with_tool(() => {
+    help = run_command("--help")
+    expect help == CommandResult { stdout: help.stdout } and run_command("-h") == help
+    expect help.stdout.starts_with("usage: thresholds [options] [FILE]\nAssigns priorities")
+    expect help.stdout.ends_with("\n  -h, --help\n")
+  })
+}
+
 test "a reader that goes away ends the tool with 141" with scenarios {
   with_tool(() => {
     process = start_command("in")
