@@ -184,8 +184,8 @@ fn Search.round(edit self, by_deadline: [Task]) -> Settings {
     invariant are_all_forced(@preemptors, all) and @preemptors.size == old @preemptors.size
 
     // The placed tasks will meet their deadlines, unless the round counts a new preemption.
-    invariant breaks_ties(all, tasks, thresholds)
     invariant placed_will_fit(all, old @preemptors, tasks, thresholds)
+    invariant breaks_ties(all, tasks, thresholds)
     invariant knows_all_of(@preemptors, old @preemptors) and @preemptions >= old @preemptions
     invariant @preemptions > old @preemptions or knows_all_of(old @preemptors, @preemptors)
 

@@ -49,7 +49,6 @@ proof fn costly_task_has_no_solution(tasks: [Task], task: Task) {
   prove every other: Settings { not is_solution(other, tasks) } by {
     if is_solution(other, tasks) {
       priority = priority_in(other, task)
-      prove meets_deadline(other, priority)
       prove not analysis.job_responds_within(task, rivals_of(other, priority), 0, task.deadline)
     }
   }
@@ -240,7 +239,6 @@ proof fn known_preemptions_are_needed(
       has_preemptions_of(other, found) and most_bytes(found, 0) <= most_bytes(other, 0)
     }
   } by {
-    order_is_ignored(all, found.tasks)
     levels_decide(other)
 
     // Each preemption is either forced or a handler's, so every solution has it.
