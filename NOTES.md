@@ -1,7 +1,7 @@
 # Notes
 
 ## Open questions about the spec
-- **May `--margin` spend stack?** Its ticket prefers the grown list's settings, even with an extra preemption or another order, but doesn't mention the stack. Where those settings need more stack than the usual ones, printing them would break rule 7. So the rule wins: the usual settings are printed, with `no`. For example, `fast 100 50 20 100` and `slow 200 200 30 400` need 400 bytes and get `no` for 10%, though a setting of 500 bytes has that room. If room is worth stack, rule 7 needs an exception.
+- **Should a margin that takes a cost past its deadline always get `no`?** It does, unless the analysis of the grown list gives up first, and then the exit code is 4. Such a cost "doesn't count" as one that's more than its deadline, so it doesn't cut that analysis short, though `no` would be true. An example is `--margin 100` with `a 8072 80720 1009 100`, `b 8104 81040 1013 100`, `c 8152 81520 1019 100` and `d 8168 2000 1021 100`.
 
 ## Rules that must always hold
 1. No task or handler misses its deadline under the printed settings, even when a lower task, or another handler of its level, has just started and blocks it.
@@ -22,6 +22,7 @@
 - A period is the least time between releases. A task may be released later than that, and at any offset from the others.
 - A deadline may be longer than its period. A task's jobs then run in the order of their releases.
 - A lower task blocks for its whole cost, and not one tick less, since a release can come just after it starts. So the results hold even if events fall between ticks.
+- When a release and a job's start coincide, the analysis takes the worse order.
 - Priorities run from 0, with no gaps. They and the thresholds are numbered among the tasks alone.
 - The usual settings leave only the preemptions that no working setting can avoid, even where removing one saves no stack. So they don't depend on the stack sizes.
 - Where several tasks could take a priority in the usual settings, the lower one goes to the longer deadline, and then to the task that's listed later.

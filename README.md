@@ -44,7 +44,11 @@ The kernel runs the heaviest chain, each task's and handler's worst case, and th
 | `--max-jobs N` | 1000000 | Cuts a simulated run short after this many jobs. The report says how many were cut |
 | `--max-steps N` | 100000000 | Gives up if analyzing one task or handler takes more steps, which needs a busy period of many millions of jobs |
 
-It exits with 0 if it found settings, 1 if none meets every deadline, 2 for bad input, 3 if its output was lost, 4 if the analysis gave up, and 141 if its pipe was closed. Nearly all of its time goes to the simulation, so that depends on how many jobs are run. A meter's tasks take milliseconds, and a thousand take seconds. If the periods span eight orders of magnitude, 14 tasks take seconds, and a thousand half a minute.
+It exits with 0 if it found settings, 1 if none meets every deadline, 2 for bad input, 3 if its report or its help was lost, 4 if the analysis gave up, and 141 if its pipe was closed. Nearly all of its time goes to the simulation, so that depends on how many jobs are run. A meter's tasks take milliseconds, and a thousand take seconds. If the periods span eight orders of magnitude, 14 tasks take seconds, and a thousand half a minute.
+
+A refusal gives the first reason that applies: a load over 100%, handlers that can be late, tasks that cost more than their deadlines, or tasks that are in each other's way.
+
+Two signs of damage are looked for. A zero byte is bad input, even in a comment. A last line with no line ending is still read, but gets a warning on standard error, before any other message, unless the list is bad input.
 
 ## Interrupt handlers
 A line that ends in `irq=LEVEL` is a handler. LEVEL is from 0 to 255, and larger is more urgent. Handlers and tasks may be mixed in any order, but there has to be at least one task.
@@ -86,11 +90,12 @@ With `yes`, the printed settings are the ones that the command chooses for the g
 
 **A margin never adds to the stack requirement.** So `no` means that no setting suits the grown list, or that all those that do need more stack. The example meter gets `no` for 11%, which would take 3264 bytes. To spend stack on room, raise the costs in the list itself.
 
-A list that's refused without a margin is refused in the same way with one. `--max-steps` also applies to the grown list, and giving up on it exits with 4.
+A list that's refused without a margin is refused in the same way with one. `--max-steps` also applies to the grown list, and giving up on it exits with 4, with no report. The message then says that the deadlines can be met as listed.
 
 ## Limits
 - **Tasks never share a priority.** "Impossible" speaks only of settings where each has its own. So `a 4 5 1 0`, `b 4 5 1 0` and `c 7 5 3 0` are refused, though they'd meet their deadlines on one priority, run in the order of their releases.
 - **Nothing is added for overhead.** A context switch, or the entry to a handler and the registers that it saves, belongs in that line's cost and stack size.
+- **Not all damage is noticed.** A list that's cut between lines goes unnoticed, as does a line that's joined onto a comment, as when two files are joined and the first has no last line ending. Either can give too small a stack.
 - **It gives up on a huge busy period,** with exit code 4, and has no second analysis to fall back on. That can happen at or very near 100% load, or where one cost spans millions of another line's periods. A larger `--max-steps` may get an answer, unless the busy period lasts more than 10^18.
 
 ## What's proved
@@ -100,6 +105,7 @@ Deadlines:
 - The proposed settings work with the costs as listed, even with a margin, and have each task and handler exactly once.
 - Every handler is above every task and can preempt it. Only a handler that's listed later on its own level can block it.
 - It says "no setting meets every deadline" only if none works.
+- When tasks are blamed and any costs more than its deadline, exactly those that do are blamed, in listed order.
 - Each response is exactly the worst case that the inequalities give.
 - A task's or handler's blocking is exactly the cost of the longest lower one that it can't preempt, or 0 if there's none.
 
@@ -117,10 +123,16 @@ A margin:
 - The answer is `yes` exactly when the proposed settings also work with the grown costs.
 - With `yes`, they follow the two rules for the usual settings, applied to the grown list.
 - With `no`, they're the usual settings, and no setting works with the grown costs in that much stack. One with more stack may.
+- It gives up on the listed deadlines exactly when it would without the margin. If it gives up on just the margin, some setting works with the costs as listed.
+
+Input and output:
+- A list with a zero byte anywhere never gets settings.
+- A list that doesn't end in LF only gets them after a message on standard error.
+- It only exits with 0 once its report or its help has been written, and exits with 3 if writing that fails.
 
 The search and the analysis always end, and no sum of times overflows in them. But they may end by giving up, and nothing is proved about how long they take.
 
-The proofs begin with the tasks and the options as they were read, and stop before the report is printed. That the inequalities describe a real kernel is only tested. They assume the worse order each time that a release and a job's start fall at the same instant. So a kernel that always sees the release first may manage with less stack, or meet the deadlines of a list that's refused. REVIEWS.md has an example of each.
+Apart from those on input and output, the proofs begin with the tasks and the options as they were read, and stop before the report is printed. That the inequalities describe a real kernel is only tested. They assume the worse order each time that a release and a job's start fall at the same instant. So a kernel that always sees the release first may manage with less stack, or meet the deadlines of a list that's refused. REVIEWS.md has an example of each.
 
 ## What's checked on every run
 The program panics if one of these fails.
@@ -133,5 +145,5 @@ The program panics if one of these fails.
 - **The kernel.** It agrees with a model of its own, and reaches exactly the analysis's responses and stack requirement, also with times up to 10^15 and a busy period of nearly 10^18.
 - **The report.** Each column and count is compared with the model's, on lists of 1 to 16 tasks and up to 8 handlers, with no random runs. So is which handler of a level is in the chain.
 - **The margin's option and its line in the report,** by examples, as are its refusals and its limit on steps. Of 6000 lists of three to six, those that have a solution get the answer that the model gives.
-- **Reading the list.** Drawn lists are read in full or refused, with each kind of line ending. Every Unicode character is tried in a name.
-- **The reason that's given when tasks are impossible.** On lists of two to six, the tasks that it names are impossible even without the other tasks. The order of the reasons, and the list of late handlers that's printed, are tested by examples.
+- **Reading the list.** Drawn lists are read in full or refused, with each kind of line ending. Every Unicode character is tried in a name. The warning's words and its line number are checked on a list that's cut at every byte inside a line, and the message for a zero byte by examples.
+- **The reason that's given when tasks are impossible.** On lists of two to six, the tasks that it names are impossible even without the other tasks. The order of the reasons, and the lists that are printed of late handlers and of tasks that cost more than their deadlines, are tested by examples.

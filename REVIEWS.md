@@ -1,5 +1,7 @@
 # Reviews
 
+The owner has since settled all six of the questions below. README.md and NOTES.md say what holds today.
+
 ## 2027-01-07, at 11b12bd
 **No bug found.**
 
