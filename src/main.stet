@@ -44,9 +44,11 @@ fn main() -> u8 {
       and (last simulation.confirm(proposed, _) returned seen and seen == simulated)
   }
 
-  // A list that may be cut short never gets settings in silence.
+  // A list with a zero byte gets no settings, and one that may be cut short gets none in silence.
   claim before report.text(_, _, _, _) {
-    last read_input returned bytes and (bytes.last() == '\n' or Log.line called)
+    last read_input returned bytes
+      and not bytes.has(0)
+      and (bytes.last() == '\n' or Log.line called)
   }
 
   claim before report_failure(failure, _) {
@@ -55,7 +57,7 @@ fn main() -> u8 {
     }
   }
 
-  // It only exits with 0 once its output is known to have been written, and otherwise says so by 3.
+  // It only exits with 0 once its output has been written, and exits with 3 if that fails.
   claim Exit.quit never called
   claim (result == 0) == (io.with_stdout returned _)
   claim (result == 3) == (io.with_stdout failed)
