@@ -170,7 +170,6 @@ fn find_plan(list: TaskList, max_steps: Size) -> Plan {
       and solution.breaks_ties(list.tasks, result.settings.tasks, result.settings.thresholds)
   }
 
-  search.check_costs(list.tasks, max_steps)
   settings = search.fewest_preemptions(list.tasks, max_steps)
   plan.check(settings, max_steps) else panic("the search chose settings that miss a deadline")
 }

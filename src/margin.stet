@@ -69,7 +69,10 @@ pub fn plan_with_room(list: TaskList, percent: Percent, max_bytes: Int, max_step
 
   grown = try grow(list.tasks, percent)
   proof room_solves_grown_list(list.tasks, grown, percent)
-  found = search.fewest_preemptions(grown, max_steps) catch Impossible(_) { return none }
+
+  // With `:grown`, a cost that's now past its deadline doesn't cut the search short. So if the
+  // analysis gives up on such a list, the margin is in doubt, as NOTES.md requires.
+  found = search.fewest_preemptions(grown, max_steps, :grown) catch Impossible(_) { return none }
   if chain.heaviest(found).bytes > max_bytes { return none }
 
   spec for_grown = found

@@ -59,13 +59,23 @@ type Search {
   max_steps: Size,
 }
 
-// Returns the settings that meet every deadline with the fewest preemptions.
-pub fn fewest_preemptions(tasks: [Task], max_steps: Size) -> Settings {
+// Whether the tasks have the costs that were listed, or those that a margin has raised.
+pub type Costs = listed | grown
+
+// Returns the settings that meet every deadline with the fewest preemptions. If there are none, it
+// fails with the first reason that applies, so the order of its checks is rule 11 in NOTES.md.
+pub fn fewest_preemptions(tasks: [Task], max_steps: Size, costs: Costs = :listed) -> Settings {
   require every task in tasks { task.id < tasks.size }
   proved require has_no_repeats(tasks)
 
   // The tasks are only called impossible if no setting would do.
   claim if fails Impossible(_) { not has_solution(tasks) }
+
+  // If any task is listed with a cost that's more than its deadline, no other tasks are blamed.
+  spec over_deadline = tasks.filter(task => not task.is_handler() and task.cost > task.deadline)
+  claim if fails Impossible(reason) and costs is :listed and not over_deadline.is_empty() {
+    blamed_tasks(reason).is_empty() or blamed_tasks(reason) == over_deadline
+  }
 
   // No setting that meets the deadlines avoids any of these preemptions, or needs less stack.
   claim if succeeds { has_no_needless_preemption(result, tasks) }
@@ -79,7 +89,29 @@ pub fn fewest_preemptions(tasks: [Task], max_steps: Size) -> Settings {
   claim if succeeds { is_sustainable(result.tasks) }
   claim terminates
 
-  ranked_handlers = check_load_and_handlers(tasks, max_steps)
+  if load.is_overloaded(tasks) {
+    proof overload_has_no_solution(tasks)
+    fail Impossible.overloaded
+  }
+
+  ranked_handlers = handlers.rank(tasks.filter(task => task.is_handler()))
+  spec others = tasks.filter(task => not task.is_handler())
+  proof rest_is_sustainable(tasks, others, ranked_handlers.tasks)
+  late = plan.late_tasks(ranked_handlers, max_steps)
+  if not late.is_empty() {
+    proof late_handler_has_no_solution(tasks, ranked_handlers)
+    fail Impossible.late_handlers(late)
+  }
+
+  // The rounds find no settings for these either, but they may blame other tasks, or give up. A
+  // grown cost is no mistake in the list, so it's left to the rounds, even if they do give up.
+  too_costly = tasks.filter(task => not task.is_handler() and task.cost > task.deadline)
+  if costs is :listed and not too_costly.is_empty() {
+    proof costly_task_has_no_solution(tasks, too_costly[0])
+    fail Impossible.too_costly(too_costly)
+  }
+
+  // Only a round can find the last reason, `none_can_be_lowest`.
   by_deadline =
     tasks.filter(task => not task.is_handler()).sorted_by(task => (task.deadline, task.id))
 
@@ -100,50 +132,6 @@ pub fn fewest_preemptions(tasks: [Task], max_steps: Size) -> Settings {
     if search.preemptions == known { return settings }
     proof fewer_pairs_are_unknown(search.preemptors, earlier, by_deadline)
   }
-}
-
-// Fails if any task costs more than its deadline. The search finds no settings for such a list
-// either, but it may blame other tasks, or give up.
-pub fn check_costs(tasks: [Task], max_steps: Size) {
-  proved require has_no_repeats(tasks)
-
-  claim if fails Impossible(_) { not has_solution(tasks) }
-
-  too_costly = tasks.filter(task => not task.is_handler() and task.cost > task.deadline)
-  if too_costly.is_empty() { return }
-
-  _ = check_load_and_handlers(tasks, max_steps)  // Those reasons come first.
-  proof costly_task_has_no_solution(tasks, too_costly[0])
-  fail Impossible.too_costly(too_costly)
-}
-
-// Returns the handlers' settings, unless the processor is overloaded or one of them can be late.
-fn check_load_and_handlers(tasks: [Task], max_steps: Size) -> Settings {
-  proved require has_no_repeats(tasks)
-
-  claim if fails Impossible(reason) { not has_solution(tasks) and blamed_tasks(reason).is_empty() }
-  claim if succeeds {
-    is_sustainable(tasks) and keeps_levels(result) and meets_deadlines(result)
-  }
-
-  claim if succeeds {
-    is_permutation(result.tasks, tasks.filter(task => task.is_handler()))
-  }
-
-  if load.is_overloaded(tasks) {
-    proof overload_has_no_solution(tasks)
-    fail Impossible.overloaded
-  }
-
-  ranked = handlers.rank(tasks.filter(task => task.is_handler()))
-  proof rest_is_sustainable(tasks, tasks.filter(task => not task.is_handler()), ranked.tasks)
-  late = plan.late_tasks(ranked, max_steps)
-  if not late.is_empty() {
-    proof late_handler_has_no_solution(tasks, ranked)
-    fail Impossible.late_handlers(late)
-  }
-
-  ranked
 }
 
 fn Search.round(edit self, by_deadline: [Task]) -> Settings {

@@ -41,6 +41,12 @@ test "it names just the tasks that are in each other's way" {
   expect fewest_preemptions(tasks, plenty_of_steps) fails :none_can_be_lowest([_, _])
 }
 
+test "a cost is blamed for being more than its deadline if it's listed, but not if it's grown" {
+  tasks = tasks_of([(99, 99, 1, 0), (99, 2, 3, 0)])
+  expect fewest_preemptions(tasks, plenty_of_steps, :listed) fails :too_costly([Task { id: 1, .. }])
+  expect fewest_preemptions(tasks, plenty_of_steps, :grown) fails :none_can_be_lowest(_)
+}
+
 test "a handler's time can force a preemption that the tasks alone don't need" {
   tasks = tasks_of([(100, 50, 20, 100), (200, 200, 28, 400), (25, 25, 2, 32)])
   expect fewest_preemptions(tasks[..2], plenty_of_steps).thresholds == [1, 1]
