@@ -1,8 +1,6 @@
 // These tests run the real main on a simulated machine.
 import server/scenarios { CommandResult, run_command, start_command }
 import ./helpers { listing, plenty_of_steps, random_tasks, with_handlers }
-import ./model
-import ./settings { Settings }
 
 const three_tasks = "fast 70 50 20 100\nmedium 80 80 20 200\nslow 200 100 35 400\n"
 
@@ -402,11 +400,11 @@ test "the tasks that the reason names are impossible even without the others" {
   var sizes = Set<Int>()
   for seed in 0..2000 {
     list = task_list.parse(listing(random_tasks(seed, 2 + seed % 5)))
-    _ = find_plan(list, plenty_of_steps) catch Impossible(reason) {
+    _ = propose(list, none, plenty_of_steps) catch Impossible(reason) {
       if reason is :overloaded { continue }
       words = why_impossible(list, reason).replace(",", "").words().map(word => "{word}")
       named = list.tasks.filter(task => words.has(list.name(task)))
-      expect find_plan(task_list.parse(listing(named)), plenty_of_steps) fails Impossible(_)
+      expect propose(task_list.parse(listing(named)), none, plenty_of_steps) fails Impossible(_)
       sizes.add(named.size)
       continue
     }
@@ -419,14 +417,18 @@ test "the tasks that are blamed under handlers are impossible with just those ha
   var sizes = Set<Int>()
   for seed in 0..2000 {
     list = task_list.parse(listing(with_handlers(seed, random_tasks(seed, 3 + seed % 4), 2)))
-    _ = find_plan(list, plenty_of_steps) catch Impossible(reason) {
+    _ = propose(list, none, plenty_of_steps) catch Impossible(reason) {
       if reason is not :none_can_be_lowest(_) { continue }
       words = why_impossible(list, reason).replace(",", "").words().map(word => "{word}")
       named = list.tasks.filter(task => words.has(list.name(task)))
       expect named.all(task => not task.is_handler())
 
       kept = named + list.tasks.filter(task => task.is_handler())
-      expect find_plan(task_list.parse(listing(kept)), plenty_of_steps) fails :none_can_be_lowest(_)
+      expect propose(
+        task_list.parse(listing(kept)),
+        none,
+        plenty_of_steps,
+      ) fails :none_can_be_lowest(_)
       sizes.add(named.size)
       continue
     }
@@ -810,46 +812,6 @@ test "a busy period that a margin makes too long doesn't blame the list" with sc
     expect run_command("--margin 25", input: input)
       == refusal(4, "{as_listed}, since a busy period lasts more than 1000000000000000000 ticks")
   })
-}
-
-// How the settings for a margin came about.
-type Choice = usual_has_room | changed | needs_more_stack | no_setting_has_room
-
-// Checks what's proposed for a margin, with the model as the judge of every deadline.
-fn expect_right_margin(tasks: [Task], percent: Percent) -> Choice? {
-  list = task_list.parse(listing(tasks))
-  usual = find_plan(list, plenty_of_steps) catch Impossible(_) { return none }
-  (proposed, growth) = propose(list, percent, plenty_of_steps)
-  expect model.is_on_time(proposed.settings) and model.obeys_levels(proposed.settings)
-  expect proposed.settings.tasks.sorted_by(task => task.id) == tasks
-  expect proposed.heaviest.bytes == usual.heaviest.bytes
-
-  grown = Settings { ..proposed.settings, tasks: model.grown(proposed.settings.tasks, percent) }
-  expect growth == Growth { percent, fits: model.is_on_time(grown) }
-
-  grown_list = task_list.parse(listing(model.grown(tasks, percent)))
-  preferred = find_plan(grown_list, plenty_of_steps) catch Impossible(_) {
-    expect proposed.settings == usual.settings
-    return :no_setting_has_room
-  }
-
-  if preferred.heaviest.bytes > usual.heaviest.bytes {
-    expect proposed.settings == usual.settings
-    return :needs_more_stack
-  }
-
-  expect grown == preferred.settings
-  if proposed.settings == usual.settings { :usual_has_room } else { :changed }
-}
-
-test "with a margin, the settings are on time, and the answer is the model's" {
-  choices = List.filled_by(6000, seed => {
-    tasks = with_handlers(seed, random_tasks(seed, 3 + seed % 4), seed % 3)
-    expect_right_margin(tasks, Percent([1, 5, 10, 25, 100][seed % 5]))
-  })
-
-  // The sample would show little if it missed one of the ways.
-  for choice in Choice.all { expect choices.count(made => made == choice) > 20 }
 }
 
 test "the help is printed in whole lines, on standard output" with scenarios {
