@@ -3,13 +3,13 @@ import cli
 import io
 import system
 import ./analysis { GaveUp }
-import ./load
+import ./explain
 import ./margin { Percent }
 import ./proposal { MarginUndecided, propose }
 import ./report
 import ./search { Impossible }
 import ./simulation { Effort }
-import ./task_list { Task, TaskList }
+import ./task_list
 
 // Assigns priorities and preemption thresholds so that tasks fit in the smallest shared stack.
 // Each line of FILE, or of standard input, is: name period deadline cost stack
@@ -73,9 +73,9 @@ fn main() -> u8 {
 
   (best, growth) = propose(list, options.margin, options.max_steps) catch e {
     return match e {
-      Impossible(reason) => report_failure(:impossible, why_impossible(list, reason))
-      GaveUp(reason) => report_failure(:undecided, why_undecided(reason))
-      MarginUndecided(reason) => report_failure(:undecided, why_margin_undecided(reason))
+      Impossible(reason) => report_failure(:impossible, explain.impossible(list, reason))
+      GaveUp(reason) => report_failure(:undecided, explain.undecided(reason))
+      MarginUndecided(reason) => report_failure(:undecided, explain.margin_undecided(reason))
     }
   }
 
@@ -87,39 +87,6 @@ fn main() -> u8 {
 fn read_input(file: cli.FileOrDash?) -> List<u8> {
   reader = io.reader_or_stdin(file?.path())
   reader.read_all()
-}
-
-fn why_impossible(list: TaskList, reason: Impossible) -> Text {
-  cause = match reason {
-    :overloaded => {
-      "the processor's load is over 100% (about {load.percent(list.tasks).to_fixed(1)}%)"
-    }
-    :late_handlers(late) => "these handlers can be late: {names(list, late)}"
-    :too_costly([task]) => "{list.name(task)} costs more than its deadline"
-    :too_costly(tasks) => "these tasks cost more than their deadlines: {names(list, tasks)}"
-    :none_can_be_lowest([task]) => "{list.name(task)} is late with only the handlers above it"
-    :none_can_be_lowest(tasks) => "none of these can be below all the others: {names(list, tasks)}"
-  }
-
-  "no setting meets every deadline, since {cause}"
-}
-
-fn names(list: TaskList, tasks: [Task]) -> Text { tasks.map(task => list.name(task)).join(", ") }
-
-fn why_undecided(reason: GaveUp) -> Text {
-  "can't tell whether the deadlines can be met, since {why_gave_up(reason)}"
-}
-
-fn why_margin_undecided(reason: MarginUndecided) -> Text {
-  doubt = "can't tell whether costs can grow by {reason.percent}%"
-  "the deadlines can be met as listed, but {doubt}, since {why_gave_up(reason.cause)}"
-}
-
-fn why_gave_up(reason: GaveUp) -> Text {
-  match reason {
-    :too_many_steps => "a busy period takes more steps to analyze than --max-steps allows"
-    :too_long => "a busy period lasts more than {analysis.max_busy_ticks} ticks"
-  }
 }
 
 // Prints the text on standard output, and returns the exit code.

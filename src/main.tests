@@ -1,6 +1,5 @@
 // These tests run the real main on a simulated machine.
 import server/scenarios { CommandResult, run_command, start_command }
-import ./helpers { listing, plenty_of_steps, random_tasks, with_handlers }
 
 const three_tasks = "fast 70 50 20 100\nmedium 80 80 20 200\nslow 200 100 35 400\n"
 
@@ -393,48 +392,6 @@ test "such a task is blamed after the load and the handlers, but before giving u
     expect run_command("--max-steps 2", input: "{three_tasks}typo 900 1 2 0\n")
       == refusal(1, "{since} typo costs more than its deadline")
   })
-}
-
-// The search is the judge, since it's proved to say that only if no setting would do.
-test "the tasks that the reason names are impossible even without the others" {
-  var sizes = Set<Int>()
-  for seed in 0..2000 {
-    list = task_list.parse(listing(random_tasks(seed, 2 + seed % 5)))
-    _ = propose(list, none, plenty_of_steps) catch Impossible(reason) {
-      if reason is :overloaded { continue }
-      words = why_impossible(list, reason).replace(",", "").words().map(word => "{word}")
-      named = list.tasks.filter(task => words.has(list.name(task)))
-      expect propose(task_list.parse(listing(named)), none, plenty_of_steps) fails Impossible(_)
-      sizes.add(named.size)
-      continue
-    }
-  }
-
-  expect sizes.keys().sorted() == [2, 3, 4, 5, 6]
-}
-
-test "the tasks that are blamed under handlers are impossible with just those handlers" {
-  var sizes = Set<Int>()
-  for seed in 0..2000 {
-    list = task_list.parse(listing(with_handlers(seed, random_tasks(seed, 3 + seed % 4), 2)))
-    _ = propose(list, none, plenty_of_steps) catch Impossible(reason) {
-      if reason is not :none_can_be_lowest(_) { continue }
-      words = why_impossible(list, reason).replace(",", "").words().map(word => "{word}")
-      named = list.tasks.filter(task => words.has(list.name(task)))
-      expect named.all(task => not task.is_handler())
-
-      kept = named + list.tasks.filter(task => task.is_handler())
-      expect propose(
-        task_list.parse(listing(kept)),
-        none,
-        plenty_of_steps,
-      ) fails :none_can_be_lowest(_)
-      sizes.add(named.size)
-      continue
-    }
-  }
-
-  expect sizes.keys().sorted() == [1, 2, 3, 4]
 }
 
 test "the limit on steps applies to a handler" with scenarios {
