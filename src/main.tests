@@ -30,8 +30,24 @@ fn with_tool(scene: fn()) {
   scenarios.run(main, autostart: false, files: [("in", three_tasks)], scene)
 }
 
-fn refusal(exit_code: u8, message: Str) -> CommandResult {
+fn failure(exit_code: u8, message: Str) -> CommandResult {
   CommandResult { exit_code, stderr: "thresholds: {message}\n" }
+}
+
+fn refusal(cause: Str) -> CommandResult {
+  failure(1, "no setting meets every deadline, since {cause}")
+}
+
+const too_many_steps = "a busy period takes more steps to analyze than --max-steps allows"
+const too_long = "a busy period lasts more than 1000000000000000000 ticks"
+
+fn undecided(cause: Str) -> CommandResult {
+  failure(4, "can't tell whether the deadlines can be met, since {cause}")
+}
+
+fn margin_undecided(percent: Int, cause: Str) -> CommandResult {
+  doubt = "can't tell whether costs can grow by {percent}%"
+  failure(4, "the deadlines can be met as listed, but {doubt}, since {cause}")
 }
 
 test "tasks come from a file or from standard input" with scenarios {
@@ -223,10 +239,10 @@ test "it says when simulated runs were cut short" with scenarios {
 
 test "bad input exits with 2" with scenarios {
   with_tool(() => {
-    expect run_command("x") == refusal(2, "\"x\": no such file or folder")
-    expect run_command("") == refusal(2, "no tasks are listed")
+    expect run_command("x") == failure(2, "\"x\": no such file or folder")
+    expect run_command("") == failure(2, "no tasks are listed")
     expect run_command("", input: "\na 5 5 0 1")
-      == refusal(2, "line 2: the cost must be a whole number from 1 to 1000000000000000")
+      == failure(2, "line 2: the cost must be a whole number from 1 to 1000000000000000")
     expect run_command("--nonsense").exit_code == 2
   })
 }
@@ -235,8 +251,8 @@ test "a bad level, or a list of only handlers, exits with 2" with scenarios {
   with_tool(() => {
     form = "only irq=LEVEL can follow the stack size, where LEVEL is a whole number from 0 to 255"
     expect run_command("", input: "job 100 100 10 100\nadc 50 50 3 32 irq=256\n")
-      == refusal(2, "line 2: {form}")
-    expect run_command("", input: "adc 50 50 3 32 irq=0\n") == refusal(2, "no tasks are listed")
+      == failure(2, "line 2: {form}")
+    expect run_command("", input: "adc 50 50 3 32 irq=0\n") == failure(2, "no tasks are listed")
   })
 }
 
@@ -244,7 +260,7 @@ test "a comment that ends in a bare CR doesn't hide the next task" with scenario
   with_tool(() => {
     // Together these overload the processor, and the first alone doesn't.
     expect run_command("", input: "a 10 10 6 100 # fast\rb 10 10 6 100 # slow\r")
-      == refusal(2, "line 1: the comment has a line break in it, but lines must end in LF or CR LF")
+      == failure(2, "line 1: the comment has a line break in it, but lines must end in LF or CR LF")
   })
 }
 
@@ -253,7 +269,7 @@ test "zero bytes that begin in a comment don't hide the lines that they cover" w
     zeros = "\u{0}".repeat(21)
     input = "meter 20000 20000 150 512\nlog 100000 100000 120 1024 # fl{zeros} irq=2\n"
     expect run_command("", input: input)
-      == refusal(2, "line 2: the comment has a zero byte in it, so the list may be damaged")
+      == failure(2, "line 2: the comment has a zero byte in it, so the list may be damaged")
   })
 }
 
@@ -289,8 +305,7 @@ test "a list that stops before a handler's level gets a warning with its report"
 
 test "the warning comes before a refusal, even for a last line that has no task" with scenarios {
   with_tool(() => {
-    cause = "the processor's load is over 100% (about 105.0%)"
-    refused = refusal(1, "no setting meets every deadline, since {cause}")
+    refused = refusal("the processor's load is over 100% (about 105.0%)")
     for last_line in ["# the hand", "  ", "\r"] {
       expect run_command("", input: "meter 10 10 6 100\nlog 20 20 9 32\n\n{last_line}")
         == CommandResult { ..refused, stderr: cut_short_warning(4) + refused.stderr }
@@ -325,47 +340,44 @@ test "a list that's cut anywhere inside a line is bad input, or else gets a warn
 
 test "impossible tasks exit with 1, and say why" with scenarios {
   with_tool(() => {
-    since = "no setting meets every deadline, since"
     expect run_command("", input: "a 2 9 1 0\nb 4 9 3 0\n")
-      == refusal(1, "{since} the processor's load is over 100% (about 125.0%)")
+      == refusal("the processor's load is over 100% (about 125.0%)")
     expect run_command("", input: "a 9 2 3 0\nb 9 9 1 0\n")
-      == refusal(1, "{since} a costs more than its deadline")
+      == refusal("a costs more than its deadline")
     expect run_command("", input: "a 99 5 3 0\nb 99 99 1 0\nc 99 5 3 0\n")
-      == refusal(1, "{since} none of these can be below all the others: a, c")
+      == refusal("none of these can be below all the others: a, c")
   })
 }
 
 test "with handlers, the load is blamed first, then late handlers, and then tasks" with scenarios {
   with_tool(() => {
-    since = "no setting meets every deadline, since"
-    overloaded = refusal(1, "{since} the processor's load is over 100% (about 105.0%)")
+    overloaded = refusal("the processor's load is over 100% (about 105.0%)")
     expect run_command("", input: "job 10 10 6 100\nadc 20 20 9 32 irq=4\n") == overloaded
     expect run_command("", input: "job 10 10 6 100\nadc 20 1 9 32 irq=4\n") == overloaded
 
     blocked = "job 1000 1000 10 100\nadc 100 20 5 32 irq=1\nflash 1000 1000 16 64 irq=1\n"
-    expect run_command("", input: blocked) == refusal(1, "{since} these handlers can be late: adc")
+    expect run_command("", input: blocked) == refusal("these handlers can be late: adc")
     expect run_command(
       "",
       input: "job 9 1 2 0\na 9 1 1 0 irq=0\nb 9 1 1 0 irq=0\nc 9 1 2 0 irq=7\n",
-    ) == refusal(1, "{since} these handlers can be late: c, a, b")
+    ) == refusal("these handlers can be late: c, a, b")
 
     adc = "adc 50 50 3 32 irq=0\n"
     expect run_command("", input: "job 100 12 10 100\n{adc}")
-      == refusal(1, "{since} job is late with only the handlers above it")
+      == refusal("job is late with only the handlers above it")
     expect run_command("", input: "job 100 10 10 100\n{adc}")
-      == refusal(1, "{since} job is late with only the handlers above it")
+      == refusal("job is late with only the handlers above it")
     expect run_command("", input: "job 100 9 10 100\n{adc}")
-      == refusal(1, "{since} job costs more than its deadline")
+      == refusal("job costs more than its deadline")
     expect run_command("", input: "a 99 8 3 0\n{adc}b 99 99 1 0\nc 99 8 3 0\n")
-      == refusal(1, "{since} none of these can be below all the others: a, c")
+      == refusal("none of these can be below all the others: a, c")
   })
 }
 
 test "the tasks that cost more than their deadlines are named, and no others" with scenarios {
   with_tool(() => {
-    since = "no setting meets every deadline, since"
     expect run_command("", input: "fast 100 100 10 100\nslow 1000 150 200 400\n")
-      == refusal(1, "{since} slow costs more than its deadline")
+      == refusal("slow costs more than its deadline")
 
     // Only the margin would take edge past its deadline.
     input = """
@@ -378,19 +390,19 @@ test "the tasks that cost more than their deadlines are named, and no others" wi
       """
 
     expect run_command("--margin 10", input: input)
-      == refusal(1, "{since} these tasks cost more than their deadlines: slow, relay, tariff")
+      == refusal("these tasks cost more than their deadlines: slow, relay, tariff")
   })
 }
 
-test "such a task is blamed after the load and the handlers, but before giving up" with scenarios {
+test "a cost past its deadline is blamed after the load and the handlers, but before giving up"
+    with scenarios {
   with_tool(() => {
-    since = "no setting meets every deadline, since"
     expect run_command("", input: "job 10 5 11 100\n")
-      == refusal(1, "{since} the processor's load is over 100% (about 110.0%)")
+      == refusal("the processor's load is over 100% (about 110.0%)")
     expect run_command("", input: "job 100 5 6 100\nadc 100 5 7 32 irq=1\n")
-      == refusal(1, "{since} these handlers can be late: adc")
+      == refusal("these handlers can be late: adc")
     expect run_command("--max-steps 2", input: "{three_tasks}typo 900 1 2 0\n")
-      == refusal(1, "{since} typo costs more than its deadline")
+      == refusal("typo costs more than its deadline")
   })
 }
 
@@ -405,9 +417,7 @@ test "the limit on steps applies to a handler" with scenarios {
 
 test "an analysis that can't finish exits with 4" with scenarios {
   with_tool(() => {
-    since = "can't tell whether the deadlines can be met, since a busy period"
-    expect run_command("in --max-steps 2")
-      == refusal(4, "{since} takes more steps to analyze than --max-steps allows")
+    expect run_command("in --max-steps 2") == undecided(too_many_steps)
 
     half_each = """
       a 200000000000002 1000000000000000 100000000000001 0
@@ -415,8 +425,7 @@ test "an analysis that can't finish exits with 4" with scenarios {
 
       """
 
-    expect run_command("", input: half_each)
-      == refusal(4, "{since} lasts more than 1000000000000000000 ticks")
+    expect run_command("", input: half_each) == undecided(too_long)
   })
 }
 
@@ -655,12 +664,12 @@ test "a margin that isn't a whole number from 1 to 100 exits with 2" with scenar
     input = "job 100 100 10 100\n"
     for percent in ["0", "101", "-1"] {
       expect run_command("--margin {percent}", input: input)
-        == refusal(2, "--margin must be 1 to 100 (see --help)")
+        == failure(2, "--margin must be 1 to 100 (see --help)")
     }
 
     for percent in ["2.5", "10%", "ten"] {
       expect run_command("--margin {percent}", input: input)
-        == refusal(2, "--margin has to be an integer (see --help)")
+        == failure(2, "--margin has to be an integer (see --help)")
     }
   })
 }
@@ -693,18 +702,17 @@ test "a cost that grows past the longest time gets a no" with scenarios {
 
 test "a margin changes no refusal" with scenarios {
   with_tool(() => {
-    since = "no setting meets every deadline, since"
     expect run_command("--margin 20", input: "meter 10 10 6 100\nlog 20 20 9 32\n")
-      == refusal(1, "{since} the processor's load is over 100% (about 105.0%)")
+      == refusal("the processor's load is over 100% (about 105.0%)")
 
     // Once they're grown, both of these would be refused for another reason.
     expect run_command("--margin 50", input: "job 100 12 10 100\nadc 50 50 3 32 irq=0\n")
-      == refusal(1, "{since} job is late with only the handlers above it")
+      == refusal("job is late with only the handlers above it")
     expect run_command("--margin 1", input: "job 99 99 1 0\na 99 3 1 0 irq=0\nb 99 1 2 0 irq=1\n")
-      == refusal(1, "{since} these handlers can be late: b")
+      == refusal("these handlers can be late: b")
 
     expect run_command("in --max-steps 2 --margin 100") == run_command("in --max-steps 2")
-    expect run_command("--margin 10") == refusal(2, "no tasks are listed")
+    expect run_command("--margin 10") == failure(2, "no tasks are listed")
   })
 }
 
@@ -716,20 +724,15 @@ test "giving up on the grown list exits with 4, unless the list is refused anywa
     expect run_command("--max-steps 100", input: input).exit_code == 0
     expect run_command("--margin 100", input: input).stdout.contains("by 100%: yes\n")
 
-    doubt = "can't tell whether costs can grow by 100%"
-    since = "the deadlines can be met as listed, but {doubt}, since a busy period"
     expect run_command("--max-steps 100 --margin 100", input: input)
-      == refusal(4, "{since} takes more steps to analyze than --max-steps allows")
+      == margin_undecided(100, too_many_steps)
     expect run_command("--max-steps 100 --margin 100", input: "{irqs}job 9999 1 2 0\n")
-      == refusal(1, "no setting meets every deadline, since job costs more than its deadline")
+      == refusal("job costs more than its deadline")
   })
 }
 
 test "giving up on a margin doesn't blame the list, unless it gives up on that too" with scenarios {
   with_tool(() => {
-    as_listed = "the deadlines can be met as listed, but can't tell whether costs can grow by 100%"
-    since = "since a busy period takes more steps to analyze than --max-steps allows"
-
     // The answer is the same where the margin takes d past its deadline.
     for deadline in [81680, 2000] {
       input = """
@@ -741,7 +744,7 @@ test "giving up on a margin doesn't blame the list, unless it gives up on that t
         """
 
       expect run_command("--margin 100 --max-steps 100000", input: input)
-        == refusal(4, "{as_listed}, {since}")
+        == margin_undecided(100, too_many_steps)
     }
 
     full_load = """
@@ -753,7 +756,7 @@ test "giving up on a margin doesn't blame the list, unless it gives up on that t
       """
 
     expect run_command("--margin 10 --max-steps 100000", input: full_load)
-      == refusal(4, "can't tell whether the deadlines can be met, {since}")
+      == undecided(too_many_steps)
   })
 }
 
@@ -765,9 +768,7 @@ test "a busy period that a margin makes too long doesn't blame the list" with sc
 
       """
 
-    as_listed = "the deadlines can be met as listed, but can't tell whether costs can grow by 25%"
-    expect run_command("--margin 25", input: input)
-      == refusal(4, "{as_listed}, since a busy period lasts more than 1000000000000000000 ticks")
+    expect run_command("--margin 25", input: input) == margin_undecided(25, too_long)
   })
 }
 
