@@ -65,6 +65,29 @@ test "a seed repeats its random runs" with scenarios {
 
 test "it says when simulated runs were cut short" with scenarios {
   with_tool(() => {
+    stdout = """
+      Every deadline is met, at a processor load of 71.1%.
+      Pairs of tasks in which one can preempt the other: 1 of 3
+      Sum of all the stack sizes: 700 bytes
+      Stack requirement: 500 bytes
+
+      task    priority  threshold  blocking  response  simulated  deadline
+      fast           2          2        20        40         40        50
+      medium         1          2        35        75         75        80
+      slow           0          1         0        95         75       100
+
+      The heaviest chain, in which each task is preempted by the next:
+      task  frame  total
+      slow    400    400
+      fast    100    500
+
+      Simulated 11 jobs in 4 runs, and none missed its deadline.
+      Deepest simulated stack: 500 bytes
+      Runs that were too long to finish (see --max-jobs): 2
+
+      """
+
+    expect run_command("--runs 0 --max-jobs 3", input: three_tasks) == CommandResult { stdout }
     expect run_command("in --runs 0 --max-jobs 1").stdout.ends_with("(see --max-jobs): 2\n")
 
     // Only the higher handler's worst case has a single job.

@@ -1,12 +1,18 @@
 // Lists that are damaged or cut short.
-import server/scenarios { CommandResult, run_command }
+import server/scenarios { CommandResult, run_command, write_file }
 import ../main { failure, refusal, with_tool }
 
 test "a comment that ends in a bare CR doesn't hide the next task" with scenarios {
   with_tool(() => {
+    problem = "the comment has a line break in it, but lines must end in LF or CR LF"
+
     // Together these overload the processor, and the first alone doesn't.
     expect run_command("", input: "a 10 10 6 100 # fast\rb 10 10 6 100 # slow\r")
-      == failure(2, "line 1: the comment has a line break in it, but lines must end in LF or CR LF")
+      == failure(2, "line 1: {problem}")
+
+    // It's reported before the deadline of 0.
+    expect run_command("", input: "log 100 100 10 512\nadc 50 0 3 32 # fast\ruart 90 90 4 64\n")
+      == failure(2, "line 2: {problem}")
   })
 }
 
@@ -16,6 +22,16 @@ test "zero bytes that begin in a comment don't hide the lines that they cover" w
     input = "meter 20000 20000 150 512\nlog 100000 100000 120 1024 # fl{zeros} irq=2\n"
     expect run_command("", input: input)
       == failure(2, "line 2: the comment has a zero byte in it, so the list may be damaged")
+  })
+}
+
+test "a repeated name is reported before a zero byte in its line's comment" with scenarios {
+  with_tool(() => {
+    write_file(
+      "meter.tasks",
+      "\u{feff}# a meter\r\nadc 250 250 20 96 irq=2\r\n\r\nadc 1000 1000 30 64 # \u{0}\r\n",
+    )
+    expect run_command("meter.tasks") == failure(2, "line 4: the name was already used on line 2")
   })
 }
 

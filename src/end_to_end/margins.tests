@@ -254,7 +254,28 @@ test "a margin never adds to the stack requirement" with scenarios {
     expect run_command("--margin 10", input: "fast 100 50 20 0{slow}").stdout
       .contains("Stack requirement: 400 bytes\nCosts can grow by 10%: yes\n")
 
+    stdout = """
+      Every deadline is met, at a processor load of 35.0%.
+      Pairs of tasks in which one can preempt the other: 0 of 1
+      Sum of all the stack sizes: 401 bytes
+      Stack requirement: 400 bytes
+      Costs can grow by 10%: no
+
+      task  priority  threshold  blocking  response  simulated  deadline
+      fast         1          1        30        50         50        50
+      slow         0          1         0        50         50       200
+
+      The heaviest chain, in which each task is preempted by the next:
+      task  frame  total
+      slow    400    400
+
+      Simulated 5 jobs in 3 runs, and none missed its deadline.
+      Deepest simulated stack: 400 bytes
+
+      """
+
     input = "fast 100 50 20 1{slow}"
+    expect run_command("--runs 0 --margin 10", input: input) == CommandResult { stdout }
     expect run_command("--margin 10", input: input) == without_room(input, 10)
   })
 }

@@ -10,6 +10,15 @@ test "impossible tasks exit with 1, and say why" with scenarios {
       == refusal("a costs more than its deadline")
     expect run_command("", input: "a 99 5 3 0\nb 99 99 1 0\nc 99 5 3 0\n")
       == refusal("none of these can be below all the others: a, c")
+    expect run_command("", input: "relay 100 5 3 64\nlog 100 100 1 512\npulse 100 5 3 32\n")
+      == refusal("none of these can be below all the others: relay, pulse")
+  })
+}
+
+test "a release that coincides with a start can make tasks impossible" with scenarios {
+  with_tool(() => {
+    expect run_command("", input: "a 10 10 4 100\nb 8 8 2 100\nc 3 3 1 100\n")
+      == refusal("none of these can be below all the others: c, b, a")
   })
 }
 
@@ -73,9 +82,9 @@ test "a cost past its deadline is blamed after the load and the handlers, but be
 test "the limit on steps applies to a handler" with scenarios {
   with_tool(() => {
     // The task is refused without an analysis, and rx has a hundred jobs in its busy period.
-    input = "job 9999 1 2 0\nrx 2 999 1 0 irq=1\ndma 9999 9999 100 0 irq=1"
+    input = "job 9999 1 2 0\nrx 2 999 1 0 irq=1\ndma 9999 9999 100 0 irq=1\n"
     expect run_command("--max-steps 1000", input: input).exit_code == 1
-    expect run_command("--max-steps 100", input: input).exit_code == 4
+    expect run_command("--max-steps 100", input: input) == undecided(too_many_steps)
   })
 }
 

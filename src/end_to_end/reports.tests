@@ -1,6 +1,40 @@
-// Whole reports, for lists that have handlers.
+// Whole reports, with no margin.
 import server/scenarios { CommandResult, run_command }
 import ../main { with_tool }
+
+test "a release that coincides with a start can force a preemption" with scenarios {
+  with_tool(() => {
+    input = """
+      a 10 10 4 100
+      b 8 8 1 100
+      c 6 6 2 100
+
+      """
+
+    stdout = """
+      Every deadline is met, at a processor load of 85.8%.
+      Pairs of tasks in which one can preempt the other: 2 of 3
+      Sum of all the stack sizes: 300 bytes
+      Stack requirement: 200 bytes
+
+      task  priority  threshold  blocking  response  simulated  deadline
+      c            2          2         1         3          3         6
+      b            1          2         0         3          3         8
+      a            0          0         0        10         10        10
+
+      The heaviest chain, in which each task is preempted by the next:
+      task  frame  total
+      a       100    100
+      c       100    200
+
+      Simulated 11 jobs in 4 runs, and none missed its deadline.
+      Deepest simulated stack: 200 bytes
+
+      """
+
+    expect run_command("--runs 0 -", input: input) == CommandResult { stdout }
+  })
+}
 
 test "handlers add their frames to the requirement, and get a table of their own" with scenarios {
   with_tool(() => {
