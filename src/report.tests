@@ -40,56 +40,14 @@ test "the printed chain can nest under the printed settings, and adds up to the 
 }
 
 type TaskCount = Int where 1 <= it <= 16
-
-test "every column and count is what the model makes of the printed settings" (
-  seed: u32,
-  count: TaskCount,
-) {
-  tasks = model.planted(seed, count).tasks.sorted_by(task => task.id)
-  list = task_list.parse(listing(tasks))
-  checked = try plan.check(search.fewest_preemptions(list.tasks, plenty_of_steps), plenty_of_steps)
-  effort = simulation.Effort { random_runs: 0, seed, max_jobs: 1_000_000 }
-  report = text(list, checked, none, simulation.confirm(checked, effort))
-
-  rows = rows_under(report, "priority  threshold").reversed()
-  printed = Settings {
-    tasks: rows.map(words => tasks[number(words[0][1..])]),
-    thresholds: rows.map(words => Size(number(words[2]))),
-  }
-
-  expect printed == checked.settings
-
-  var jobs = rows_under(report, "frame  total").size, pairs = 0, preemptions = 0
-  for priority, task in printed.tasks {
-    threshold = printed.thresholds[priority]
-    blocking = model.blocking(printed, priority)
-    run = try model.worst_case(printed, priority)
-    expect rows[priority][1..].map(word => number(word))
-      == [priority, threshold, blocking, run.slowest, run.slowest, task.deadline]
-
-    jobs += run.jobs
-    for higher in priority + 1..count {
-      pairs += 1
-      if higher > threshold { preemptions += 1 }
-    }
-  }
-
-  expect report.contains("can preempt the other: {preemptions} of {pairs}\n")
-  expect report.contains("Sum of all the stack sizes: {tasks.sum(task => task.stack)} bytes\n")
-  expect report.contains("Simulated {jobs} jobs in {count + 1} runs,")
-  expect rows_under(report, "frame  total").all(link => link[1] != "0")
-
-  percent = try (try report.cut_text("load of ").1).cut('%').0.to_float()
-  expect (percent - tasks.sum(task => F64(100 * task.cost) / F64(task.period))).abs() < 0.0501
-}
-
 type HandlerCount = Int where 1 <= it <= 8
 
-test "with handlers too, the tables, the chain and the counts are the model's" (
+test "with handlers or without, every column and count is the model's" (
   seed: u32,
   count: TaskCount,
-  handler_count: HandlerCount,
+  some_handlers: HandlerCount,
 ) {
+  handler_count = Size(each(0, some_handlers))
   known = model.planted(seed, count + handler_count, handler_count)
   tasks = known.tasks.sorted_by(task => task.id)
   list = task_list.parse(listing(tasks))
@@ -106,7 +64,8 @@ test "with handlers too, the tables, the chain and the counts are the model's" (
 
   expect printed == checked.settings and model.obeys_levels(printed)
 
-  rows = task_rows + rows_under(report, "handler  level").reversed()
+  var rows = task_rows
+  if handler_count > 0 { rows += rows_under(report, "handler  level").reversed() }
   expect rows.size == tasks.size
 
   links = rows_under(report, "frame  total").map(words => tasks[number(words[0][1..])])
@@ -133,6 +92,7 @@ test "with handlers too, the tables, the chain and the counts are the model's" (
   }
 
   expect links == expected_links
+  expect rows_under(report, "frame  total").all(link => link[1] != "0")
   expect report.contains("Stack requirement: {links.sum(link => link.stack)} bytes\n")
   expect report.contains("Deepest simulated stack: {links.sum(link => link.stack)} bytes\n")
 
@@ -143,6 +103,9 @@ test "with handlers too, the tables, the chain and the counts are the model's" (
   expect report.contains("can preempt the other: {preemptions} of {count * (count - 1) / 2}\n")
   expect report.contains("Sum of all the stack sizes: {tasks.sum(task => task.stack)} bytes\n")
   expect report.contains("Simulated {jobs} jobs in {tasks.size + 1} runs,")
+
+  percent = try (try report.cut_text("load of ").1).cut('%').0.to_float()
+  expect (percent - tasks.sum(task => F64(100 * task.cost) / F64(task.period))).abs() < 0.0501
 }
 
 test "what the kernel saw is printed as it is, even where it falls short of the analysis" {
