@@ -1,5 +1,5 @@
 import ./chain
-import ./helpers { all_thresholds, classic_tasks, tasks_of, with_levels }
+import ./helpers { all_thresholds, classic_settings, classic_tasks, tasks_of, with_levels }
 
 test "a higher level ranks higher, then the first listed, and a level shares one threshold" {
   ranked = rank(with_levels(tasks_of(List.filled(5, (9, 9, 1, 0))), [3, 3, 255, 3, 0]))
@@ -16,7 +16,7 @@ test "whatever the thresholds are, only a later handler of its own level blocks 
 test "the chain goes on with each level's heaviest, or the first of equals, unless that's empty" {
   stacks = [80, 200, 48, 200, 0]
   ranked = rank(with_levels(tasks_of(stacks.map(stack => (9, 9, 1, stack))), [3, 3, 255, 3, 0]))
-  settings = Settings { tasks: classic_tasks(), thresholds: [1, 2, 2] }.below(ranked)
+  settings = classic_settings().below(ranked)
   heaviest = chain.heaviest(settings)
   expect heaviest.priorities.map(priority => settings.tasks[priority].id) == [0, 2, 1, 2]
   expect heaviest.bytes == 400 + 100 + 200 + 48

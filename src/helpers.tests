@@ -1,7 +1,11 @@
 import random
+import ./settings { Settings }
 import ./task_list { Level, Task }
 
 pub const plenty_of_steps = 1_000_000
+
+// How many tasks and handlers a meter might have.
+pub type MeterSize = Int where 12 <= it <= 40
 
 // Returns the tasks with these periods, deadlines, costs and stack sizes.
 pub fn tasks_of(rows: [(Int, Int, Int, Int)]) -> List<Task> {
@@ -25,11 +29,13 @@ pub fn line_of(name: Str, task: Task) -> Text {
 // Returns the tasks as the command reads them, with the names t0, t1 and so on.
 pub fn listing(tasks: [Task]) -> Text { tasks.map(task => line_of("t{task.id}", task)).join("\n") }
 
-// Wang and Saksena's example, lowest priority first. It meets its deadlines with the thresholds
-// 1, 2 and 2, but neither with full preemption nor with none.
+// Wang and Saksena's example, lowest priority first.
 pub fn classic_tasks() -> List<Task> {
   tasks_of([(200, 100, 35, 400), (80, 80, 20, 200), (70, 50, 20, 100)])
 }
+
+// The example meets its deadlines with these, but neither with full preemption nor with none.
+pub fn classic_settings() -> Settings { Settings { tasks: classic_tasks(), thresholds: [1, 2, 2] } }
 
 // Returns every list of thresholds that `count` tasks can have.
 pub fn all_thresholds(count: Size) -> List<List<Size>> {

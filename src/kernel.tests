@@ -1,6 +1,4 @@
-import ./helpers { all_thresholds, classic_tasks }
-
-fn classic_settings() -> Settings { Settings { tasks: classic_tasks(), thresholds: [1, 2, 2] } }
+import ./helpers { all_thresholds, classic_settings, classic_tasks }
 
 test "a preempted task's threshold still holds off the tasks below it" {
   settings = classic_settings()

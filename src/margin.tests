@@ -1,4 +1,4 @@
-import ./helpers { listing, plenty_of_steps, tasks_of, with_levels }
+import ./helpers { MeterSize, listing, plenty_of_steps, tasks_of, with_levels }
 import ./model
 import ./task_list { max_ticks }
 
@@ -43,8 +43,6 @@ test "there's no plan if the grown list is overloaded, or has a late handler or 
   list = task_list.parse(each("a 10 99 10 0", "a 99 99 1 0\nb 99 3 3 0 irq=1", "a 99 10 10 0"))
   expect plan_with_room(list, 1, 0, plenty_of_steps) is none
 }
-
-type MeterSize = Int where 12 <= it <= 40
 
 test "for a meter's worth of tasks, it finds room wherever a setting is known to have it" (
   seed: u32,

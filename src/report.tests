@@ -1,4 +1,4 @@
-import ./helpers { classic_tasks, listing, plenty_of_steps, random_tasks }
+import ./helpers { classic_settings, classic_tasks, listing, plenty_of_steps, random_tasks }
 import ./model
 import ./search { Impossible }
 import ./settings { Settings }
@@ -110,7 +110,7 @@ test "with handlers or without, every column and count is the model's" (
 
 test "what the kernel saw is printed as it is, even where it falls short of the analysis" {
   list = task_list.parse(listing(classic_tasks()))
-  checked = try plan.check(Settings { tasks: list.tasks, thresholds: [1, 2, 2] }, plenty_of_steps)
+  checked = try plan.check(classic_settings(), plenty_of_steps)
   outcome = Outcome { runs: 7, runs_cut_short: 1, jobs: 9, peak_stack: 400, responses: [3, 2, 1] }
   report = text(list, checked, none, outcome)
   expect rows_under(report, "priority  threshold").map(words => words[4..6].join(" "))

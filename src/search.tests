@@ -1,14 +1,13 @@
 import ./chain
 import ./helpers {
-  all_thresholds, classic_tasks, plenty_of_steps, random_tasks, tasks_of, with_handlers,
-  with_levels,
+  MeterSize, all_thresholds, classic_settings, classic_tasks, plenty_of_steps, random_tasks,
+  tasks_of, with_handlers, with_levels,
 }
 import ./model
 import ./plan
 
 test "Wang and Saksena's example" {
-  expect fewest_preemptions(classic_tasks(), plenty_of_steps)
-    == Settings { tasks: classic_tasks(), thresholds: [1, 2, 2] }
+  expect fewest_preemptions(classic_tasks(), plenty_of_steps) == classic_settings()
 }
 
 test "with time to spare nothing is preempted, and of equals the first listed is highest" {
@@ -172,8 +171,6 @@ test "what it finds for more tasks passes the analysis, and no threshold could b
     expect not model.is_on_time(Settings { ..found, thresholds: raised })
   }
 }
-
-type MeterSize = Int where 12 <= it <= 40
 
 test "for a meter's worth of tasks, it does at least as well as a setting that's known to work" (
   seed: u32,

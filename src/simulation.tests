@@ -1,4 +1,4 @@
-import ./helpers { all_thresholds, classic_tasks, plenty_of_steps, random_tasks, tasks_of }
+import ./helpers { all_thresholds, classic_settings, plenty_of_steps, random_tasks, tasks_of }
 import ./load
 import ./model
 import ./search { Impossible }
@@ -13,15 +13,19 @@ fn without_deadlines(tasks: [Task]) -> List<Task> {
 }
 
 // The kernel shares no arithmetic with the analysis, so each checks the other.
+fn expect_runs_reach_analysis(settings: Settings, seed: Int) {
+  checked = plan.check(settings, plenty_of_steps) else panic("the settings miss a deadline")
+  outcome = confirm(checked, Effort { ..thorough, seed })
+  expect outcome.responses == checked.responses and outcome.runs_cut_short == 0
+  expect outcome.peak_stack == checked.heaviest.bytes
+}
+
 test "under any thresholds, the runs reach exactly the analysis's responses and stack" (seed: u32) {
   tasks = without_deadlines(random_tasks(seed, 4))
   if load.is_overloaded(tasks) { return }
 
   for thresholds in all_thresholds(4) {
-    checked = try plan.check(Settings { tasks, thresholds }, plenty_of_steps)
-    outcome = confirm(checked, Effort { ..thorough, seed })
-    expect outcome.responses == checked.responses and outcome.runs_cut_short == 0
-    expect outcome.peak_stack == checked.heaviest.bytes
+    expect_runs_reach_analysis(Settings { tasks, thresholds }, seed)
   }
 }
 
@@ -42,7 +46,7 @@ test "the analysis refuses settings just when the kernel can miss a deadline" (s
 }
 
 test "a run that has too many jobs is cut short, and counted" {
-  checked = try plan.check(Settings { tasks: classic_tasks(), thresholds: [1, 2, 2] }, 99)
+  checked = try plan.check(classic_settings(), 99)
 
   // The highest task's worst case has one job besides its blocker, and the others have more.
   outcome = confirm(checked, Effort { random_runs: 0, seed: 1, max_jobs: 1 })
@@ -50,7 +54,7 @@ test "a run that has too many jobs is cut short, and counted" {
 }
 
 test "random runs alone find the heaviest chain, and come near each worst case" {
-  settings = Settings { tasks: classic_tasks(), thresholds: [1, 2, 2] }
+  settings = classic_settings()
   var kernel = Kernel.new(settings), rng = random.new(1)
   for _ in 0..2000 {
     expect run_at_random(edit kernel, edit rng, 1000) == :caught_up
@@ -75,10 +79,7 @@ test "random runs alone nest the handlers on top of a task" {
 
 test "with handlers too, the runs reach exactly the analysis's responses and stack" (seed: u32) {
   tasks = model.planted(seed, 10, handlers: each(1, 4, 9)).tasks
-  checked = try plan.check(search.fewest_preemptions(tasks, plenty_of_steps), plenty_of_steps)
-  outcome = confirm(checked, Effort { ..thorough, seed })
-  expect outcome.responses == checked.responses and outcome.runs_cut_short == 0
-  expect outcome.peak_stack == checked.heaviest.bytes
+  expect_runs_reach_analysis(search.fewest_preemptions(tasks, plenty_of_steps), seed)
 }
 
 test "a random job never costs more, or comes sooner, than its task says" (task: Task, seed: Int) {
@@ -106,10 +107,7 @@ test "with the largest numbers too, the runs reach exactly the analysis's respon
 ) {
   tasks = huge_tasks(seed, each(2, 5, 14))
   settings = search.fewest_preemptions(tasks, plenty_of_steps) catch Impossible(_) { return }
-  checked = try plan.check(settings, plenty_of_steps)
-  outcome = confirm(checked, Effort { ..thorough, seed })
-  expect outcome.responses == checked.responses and outcome.runs_cut_short == 0
-  expect outcome.peak_stack == checked.heaviest.bytes
+  expect_runs_reach_analysis(settings, seed)
 }
 
 test "the kernel follows a busy period of nearly 10^18 ticks" {
