@@ -69,11 +69,11 @@ pub fn Kernel.finish_run(edit self) {
   @now = 0
 }
 
-fn Kernel.run_one_job(edit self, max_ticks: Int) {
+fn Kernel.run_one_job(edit self, available_ticks: Int) {
   @dispatch()
   running = @frames.last() else panic("a task is ready, so one is running")
   edit queue = @jobs[running]
-  ticks = min(queue[0].ticks_left, max_ticks)
+  ticks = min(queue[0].ticks_left, available_ticks)
   queue[0].ticks_left -= ticks
   @now += ticks
   if queue[0].ticks_left > 0 { return }

@@ -25,8 +25,8 @@ type Priority = Int where 0 <= it <= 2
 type Cost = Int where 1 <= it <= 4
 type Step = release(Priority, Cost) | wait(Cost)
 
-// The model has no stack. In each tick it runs the job of the highest level, where a job that has
-// started is on a level just above its threshold.
+// The model has no stack. In each tick it runs the job with the highest precedence, which goes by
+// a job's priority until it has started, and is then just above its threshold.
 data ModelJob { priority: Priority, released: Int, left: Int, has_started: Bool = false }
 
 test "it agrees with a model that goes one tick at a time" (steps: List<Step>) {
@@ -45,13 +45,13 @@ test "it agrees with a model that goes one tick at a time" (steps: List<Step>) {
           for _ in 0..ticks {
             now += 1
             index = jobs.find_max_by(job => {
-              level = if job.has_started {
+              precedence = if job.has_started {
                 2 * thresholds[job.priority] + 1
               } else {
                 2 * job.priority
               }
 
-              (level, -job.released)
+              (precedence, -job.released)
             }) else continue
 
             jobs[index].has_started = true

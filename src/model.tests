@@ -24,15 +24,15 @@ pub fn worst_case(settings: Settings, priority: Size) -> Run? {
   var released = 0, finished = 0, progress = 0, now = 0
   var run = Run { slowest: 0, jobs: if waiting > 0 { 1 } else { 0 } }
   loop {
-    for level in priority..settings.tasks.size {
-      if now % settings.tasks[level].period != 0 { continue }
+    for job_priority in priority..settings.tasks.size {
+      if now % settings.tasks[job_priority].period != 0 { continue }
       run.jobs += 1
-      if level == priority {
+      if job_priority == priority {
         released += 1
-      } else if level > settings.thresholds[priority] {
-        preempting += settings.tasks[level].cost
+      } else if job_priority > settings.thresholds[priority] {
+        preempting += settings.tasks[job_priority].cost
       } else {
-        waiting += settings.tasks[level].cost
+        waiting += settings.tasks[job_priority].cost
       }
     }
 

@@ -64,33 +64,37 @@ pub fn check(take settings: Settings, max_steps: Size) -> Plan? {
   Plan { settings, responses, heaviest }
 }
 
-// Returns every task that can miss its deadline, highest priority first.
-pub fn late_tasks(settings: Settings, max_steps: Size) -> List<Task> {
-  proved require is_sustainable(settings.tasks)
+// Returns every handler that can miss its deadline, the most urgent first.
+pub fn late_handlers(ranked_handlers: Settings, max_steps: Size) -> List<Task> {
+  proved require is_sustainable(ranked_handlers.tasks)
 
   claim never panics
   claim terminates
-  claim if succeeds { result.is_empty() == meets_deadlines(settings) }
+  claim if succeeds { result.is_empty() == meets_deadlines(ranked_handlers) }
   claim if succeeds {
-    every priority, task in settings.tasks {
-      meets_deadline(settings, priority) or result.has(task)
+    every priority, handler in ranked_handlers.tasks {
+      meets_deadline(ranked_handlers, priority) or result.has(handler)
     }
   }
 
   claim if succeeds {
-    every task in result { is_late(settings, task) }
+    every handler in result { is_late(ranked_handlers, handler) }
   }
 
   var late = List<Task>()
-  for priority, task in reverse settings.tasks {
-    invariant every high in priority..settings.tasks.size {
-      meets_deadline(settings, high) or late.has(settings.tasks[high])
+  for priority, handler in reverse ranked_handlers.tasks {
+    invariant every high in priority..ranked_handlers.tasks.size {
+      meets_deadline(ranked_handlers, high) or late.has(ranked_handlers.tasks[high])
     }
 
-    proof analysis.slice_is_sustainable(settings.tasks, priority, priority + 1)
-    proof analysis.slice_is_sustainable(settings.tasks, priority + 1, settings.tasks.size)
-    if analysis.response_time(task, rivals_of(settings, priority), max_steps) is none {
-      late.push(task)
+    proof analysis.slice_is_sustainable(ranked_handlers.tasks, priority, priority + 1)
+    proof analysis.slice_is_sustainable(
+      ranked_handlers.tasks,
+      priority + 1,
+      ranked_handlers.tasks.size,
+    )
+    if analysis.response_time(handler, rivals_of(ranked_handlers, priority), max_steps) is none {
+      late.push(handler)
     }
   }
 

@@ -1,9 +1,9 @@
 // The search for priorities and thresholds.
 //
 // A round hands out priorities from the bottom up. Each placed task's threshold keeps rising with
-// the levels above it, so it blocks the tasks that are placed there. Any task that would meet its
-// deadline on the next level may take it. When none would, the longest blocker's threshold has to
-// stop, and all the tasks that are left preempt it.
+// the priorities above it, so it blocks the tasks that are placed there. Any task that would meet
+// its deadline at the next priority may take it. When none would, the longest blocker's threshold
+// has to stop, and all the tasks that are left preempt it.
 //
 // Whether a task meets its deadline depends on who will preempt it, which isn't settled until later
 // in the round. So a round assumes only the preemptions that have been found so far, and rounds are
@@ -97,7 +97,7 @@ pub fn fewest_preemptions(tasks: [Task], max_steps: Size, costs: Costs = :listed
   ranked_handlers = handlers.rank(tasks.filter(task => task.is_handler()))
   spec others = tasks.filter(task => not task.is_handler())
   proof rest_is_sustainable(tasks, others, ranked_handlers.tasks)
-  late = plan.late_tasks(ranked_handlers, max_steps)
+  late = plan.late_handlers(ranked_handlers, max_steps)
   if not late.is_empty() {
     proof late_handler_has_no_solution(tasks, ranked_handlers)
     fail Impossible.late_handlers(late)

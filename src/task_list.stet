@@ -37,12 +37,12 @@ pub fn TaskList.name(self, task: Task) -> Str { @names[task.id] }
 pub type Problem =
   | break_in_comment
   | zero_in_comment
-  | not_five_fields
+  | too_few_fields
   | unprintable_name
   | repeated_name(first_line: Int)
   | bad_time(TimeColumn)
   | bad_stack
-  | bad_level
+  | bad_extra_field
 
 pub type TimeColumn = period | deadline | cost
 pub type Invalid = no_tasks | line(number: Int, Problem)
@@ -52,12 +52,12 @@ Problem is Shown {
     match self {
       :break_in_comment => "the comment has a line break in it, but lines must end in LF or CR LF"
       :zero_in_comment => "the comment has a zero byte in it, so the list may be damaged"
-      :not_five_fields => "expected a name, a period, a deadline, a cost and a stack size"
+      :too_few_fields => "expected a name, a period, a deadline, a cost and a stack size"
       :unprintable_name => "the name must be printable UTF-8, with no kind of space"
       :repeated_name(first_line) => "the name was already used on line {first_line}"
       :bad_time(column) => "the {column.name} must be a whole number from 1 to {max_ticks}"
       :bad_stack => "the stack size must be a whole number from 0 to {max_stack_bytes}"
-      :bad_level => "only irq=LEVEL can follow the stack size, where LEVEL is a whole number from 0 to {max_level}"
+      :bad_extra_field => "only irq=LEVEL can follow the stack size, where LEVEL is a whole number from 0 to {max_level}"
     }
   }
 }
@@ -136,11 +136,11 @@ fn has_line_break(comment: [u8]) -> Bool {
 }
 
 fn parse_task(fields: [[u8]], id: Size) -> (Text, Task) {
-  [name, period, deadline, cost, stack, ..] = fields else fail Problem.not_five_fields
+  [name, period, deadline, cost, stack, ..] = fields else fail Problem.too_few_fields
   level: Level? = match fields[5..] {
     [] => none
-    [field] => parse_level(field) else fail Problem.bad_level
-    else => fail Problem.bad_level
+    [field] => parse_level(field) else fail Problem.bad_extra_field
+    else => fail Problem.bad_extra_field
   }
 
   text = name.utf8() else fail Problem.unprintable_name

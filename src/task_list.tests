@@ -39,7 +39,7 @@ test "nothing but one level can follow the stack size" {
     "irq=1 x",
     "irq=99999999999999999999",
   )
-  expect parse("a 1 1 1 1\nb 1 1 1 1 {bad}") fails :line(2, :bad_level)
+  expect parse("a 1 1 1 1\nb 1 1 1 1 {bad}") fails :line(2, :bad_extra_field)
 }
 
 data Line { task: Task?, comment: Text? }
@@ -94,11 +94,11 @@ test "a comment may end in extra CRs, or have the byte that Windows uses for an 
 }
 
 test "a zero byte is blamed on the comment only if the line has no other mistake" {
-  expect parse("\u{0} # \u{0}") fails :line(1, :not_five_fields)
+  expect parse("\u{0} # \u{0}") fails :line(1, :too_few_fields)
   expect parse("a\u{0} 1 1 1 1 # \u{0}") fails :line(1, :unprintable_name)
   expect parse("a 1 1 1\u{0} 1 # \u{0}") fails :line(1, :bad_time(:cost))
   expect parse("a 1 1 1 1\u{0} # \u{0}") fails :line(1, :bad_stack)
-  expect parse("a 1 1 1 1 irq=1\u{0} # \u{0}") fails :line(1, :bad_level)
+  expect parse("a 1 1 1 1 irq=1\u{0} # \u{0}") fails :line(1, :bad_extra_field)
   expect parse("a 1 1 1 1 # \u{0}\rb") fails :line(1, :break_in_comment)
   expect parse("a 1 1 1 1\na 1 1 1 1 # \u{0}") fails :line(2, :repeated_name(1))
 }
@@ -116,8 +116,8 @@ test "a time that's out of range is refused, and its column is named" {
 }
 
 test "other mistakes are refused with their line's number" {
-  expect parse("\na 1 1 1") fails :line(2, :not_five_fields)
-  expect parse("a 1 1 1 1 1") fails :line(1, :bad_level)
+  expect parse("\na 1 1 1") fails :line(2, :too_few_fields)
+  expect parse("a 1 1 1 1 1") fails :line(1, :bad_extra_field)
   expect parse("a 1 1 1 irq=1") fails :line(1, :bad_stack)
   expect parse("a 1 1 1 4294967296") fails :line(1, :bad_stack)
   expect parse("a 1 1 1 1\n#\na 2 2 2 2") fails :line(3, :repeated_name(1))
@@ -139,7 +139,7 @@ test "a character makes a new name if it can be seen, however it's spelled, and 
     with_and_without = "1 1 1 1 1\n1{c} 1 1 1 1"
     if c.is_space() or unicode.is_default_ignorable(c) {
       expect parse(with_and_without) fails :line(2, _)
-      expect parse("{c} 1 1 1 1") fails :line(_, :not_five_fields | :unprintable_name)
+      expect parse("{c} 1 1 1 1") fails :line(_, :too_few_fields | :unprintable_name)
     } else if unicode.is_printable(c) and c != '#' {
       expect parse(with_and_without).names == ["1", "1{c}"]
       expect parse("{c} 1 1 1 1\n{unicode.nfd("{c}")} 1 1 1 1") fails :line(2, :repeated_name(1))

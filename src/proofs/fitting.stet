@@ -52,15 +52,15 @@ proof fn next_will_fit(
   placed: [Task],
   thresholds: [Size],
   unplaced: [Task],
-  on_top: [Task],
+  ranked_handlers: [Task],
   index: Int,
   preemptors: [BitSet],
   blocking: Size,
 ) {
-  require is_split(all, placed, unplaced, on_top)
+  require is_split(all, placed, unplaced, ranked_handlers)
   require placed_will_fit(all, earlier, placed, thresholds), knows_all_of(preemptors, earlier)
   require blocks_at_most(placed, thresholds, blocking)
-  require can_be_lowest(unplaced, on_top, index, preemptors, blocking)
+  require can_be_lowest(unplaced, ranked_handlers, index, preemptors, blocking)
 
   claim placed_will_fit(
     all,
@@ -84,7 +84,7 @@ proof fn next_will_fit(
     order_is_ignored(all, final.tasks)
     prove may_end_with(final, all, earlier, placed, thresholds)
     prove final.tasks[placed.size] == task
-    fits_as_tested(final, placed.size, unplaced, on_top, index, preemptors, blocking)
+    fits_as_tested(final, placed.size, unplaced, ranked_handlers, index, preemptors, blocking)
   }
 }
 
@@ -93,14 +93,18 @@ proof fn fits_as_tested(
   final: Settings,
   priority: Size,
   unplaced: [Task],
-  on_top: [Task],
+  ranked_handlers: [Task],
   index: Int,
   preemptors: [BitSet],
   blocking: Size,
 ) {
-  require can_be_lowest(unplaced, on_top, index, preemptors, blocking), has_no_repeats(final.tasks)
+  require can_be_lowest(unplaced, ranked_handlers, index, preemptors, blocking),
+    has_no_repeats(final.tasks)
   require priority < final.tasks.size, final.tasks[priority] == unplaced[index]
-  require every high in priority..final.tasks.size { (unplaced + on_top).has(final.tasks[high]) }
+  require every high in priority..final.tasks.size {
+    (unplaced + ranked_handlers).has(final.tasks[high])
+  }
+
   require has_no_handler(unplaced)
   require are_all_known(preemptors, final.tasks, final.thresholds)
   require rivals_of(final, priority).blocking <= blocking
@@ -109,8 +113,9 @@ proof fn fits_as_tested(
 
   task = unplaced[index]
   easier = rivals_of(final, priority)
-  harder = rivals_at_bottom(unplaced, on_top, task, preemptors[task.id], blocking)
-  prove harder.higher[harder.waiting..] == interrupters(unplaced, preemptors[task.id]) + on_top
+  harder = rivals_at_bottom(unplaced, ranked_handlers, task, preemptors[task.id], blocking)
+  prove harder.higher[harder.waiting..]
+    == interrupters(unplaced, preemptors[task.id]) + ranked_handlers
   prove every rival in easier.higher { harder.higher.has(rival) }
 
   analysis.fewer_rivals_are_no_worse(easier, harder, [])

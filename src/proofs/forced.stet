@@ -75,17 +75,17 @@ spec fn lowest_in(settings: Settings, tasks: [Task]) -> Int {
 
 proof fn bottom_rivals_are_listed(
   unplaced: [Task],
-  on_top: [Task],
+  ranked_handlers: [Task],
   task: Task,
   preemptors: BitSet,
 ) {
-  require has_no_repeats(unplaced + on_top)
+  require has_no_repeats(unplaced + ranked_handlers)
 
   claim is_subset(
-    waiters(unplaced, task, preemptors) + interrupters(unplaced, preemptors) + on_top,
-    unplaced + on_top,
+    waiters(unplaced, task, preemptors) + interrupters(unplaced, preemptors) + ranked_handlers,
+    unplaced + ranked_handlers,
   )
-  claim is_subset(interrupters(unplaced, preemptors) + on_top, unplaced + on_top)
+  claim is_subset(interrupters(unplaced, preemptors) + ranked_handlers, unplaced + ranked_handlers)
 
   prove has_no_repeats(unplaced)
 }
@@ -96,42 +96,46 @@ proof fn solutions_lowest_fits(
   all: [Task],
   other: Settings,
   unplaced: [Task],
-  on_top: [Task],
+  ranked_handlers: [Task],
   index: Int,
   preemptors: [BitSet],
   blocking: Size,
   demoted: [Task],
 ) {
   require has_no_repeats(all), is_solution(other, all), are_all_forced(preemptors, all)
-  require is_subset(unplaced + on_top, all), is_subset(demoted, all), 0 <= index < unplaced.size
-  require unplaced.size + on_top.size <= 1 << 48, has_no_handler(unplaced), are_handlers(on_top)
+  require is_subset(unplaced + ranked_handlers, all),
+    is_subset(demoted, all),
+    0 <= index < unplaced.size
+  require unplaced.size + ranked_handlers.size <= 1 << 48,
+    has_no_handler(unplaced),
+    are_handlers(ranked_handlers)
   require every rival in unplaced {
     priority_in(other, unplaced[index]) <= priority_in(other, rival)
   }
 
   require every rival in demoted {
     priority_in(other, unplaced[index]) < priority_in(other, rival)
-      and every task in unplaced + on_top { task.id != rival.id }
+      and every task in unplaced + ranked_handlers { task.id != rival.id }
   }
 
   require priority_in(other, unplaced[index]) < other.tasks.size
   require blocking
     <= rivals_of(other, priority_in(other, unplaced[index])).blocking + work(demoted, 1)
 
-  claim can_be_lowest(unplaced, on_top, index, preemptors, blocking)
+  claim can_be_lowest(unplaced, ranked_handlers, index, preemptors, blocking)
 
   order_is_ignored(all, other.tasks)
   task = unplaced[index]
   priority = priority_in(other, task)
   known = preemptors[task.id]
-  easier = rivals_at_bottom(unplaced, on_top, task, known, blocking)
+  easier = rivals_at_bottom(unplaced, ranked_handlers, task, known, blocking)
   harder = rivals_of(other, priority)
-  bottom_rivals_are_listed(unplaced, on_top, task, known)
+  bottom_rivals_are_listed(unplaced, ranked_handlers, task, known)
 
   // Every handler preempts it, since a solution keeps the levels.
   levels_decide(other)
-  prove every handler in on_top { preempts(other, handler, task) }
-  prove every handler in on_top { harder.higher[harder.waiting..].has(handler) }
+  prove every handler in ranked_handlers { preempts(other, handler, task) }
+  prove every handler in ranked_handlers { harder.higher[harder.waiting..].has(handler) }
   prove every rival in unplaced {
     if known.has(rival.id) { preempts(other, rival, task) }
   }
@@ -144,9 +148,14 @@ proof fn solutions_lowest_fits(
   analysis.easier_rivals_keep_response(task, easier, harder, task.deadline)
 }
 
-spec fn is_stuck(unplaced: [Task], on_top: [Task], preemptors: [BitSet], blocking: Size) -> Bool {
+spec fn is_stuck(
+  unplaced: [Task],
+  ranked_handlers: [Task],
+  preemptors: [BitSet],
+  blocking: Size,
+) -> Bool {
   unplaced.size > 0 and every index in 0..unplaced.size {
-    not can_be_lowest(unplaced, on_top, index, preemptors, blocking)
+    not can_be_lowest(unplaced, ranked_handlers, index, preemptors, blocking)
   }
 }
 
@@ -163,11 +172,11 @@ proof fn stuck_has_no_solution(
   all: [Task],
   placed: [Task],
   unplaced: [Task],
-  on_top: [Task],
+  ranked_handlers: [Task],
   preemptors: [BitSet],
 ) {
-  require is_split(all, placed, unplaced, on_top)
-  require are_all_forced(preemptors, all), is_stuck(unplaced, on_top, preemptors, 0)
+  require is_split(all, placed, unplaced, ranked_handlers)
+  require are_all_forced(preemptors, all), is_stuck(unplaced, ranked_handlers, preemptors, 0)
 
   claim not has_solution(all)
 
@@ -177,7 +186,7 @@ proof fn stuck_has_no_solution(
         all,
         other,
         unplaced,
-        on_top,
+        ranked_handlers,
         lowest_in(other, unplaced),
         preemptors,
         0,
@@ -191,17 +200,17 @@ proof fn all_preempt_blocker(
   all: [Task],
   placed: [Task],
   unplaced: [Task],
-  on_top: [Task],
+  ranked_handlers: [Task],
   preemptors: [BitSet],
   priority: Int,
 ) {
-  require is_split(all, placed, unplaced, on_top), 0 <= priority < placed.size
+  require is_split(all, placed, unplaced, ranked_handlers), 0 <= priority < placed.size
   require are_all_forced(preemptors, all),
-    is_stuck(unplaced, on_top, preemptors, placed[priority].cost)
+    is_stuck(unplaced, ranked_handlers, preemptors, placed[priority].cost)
 
   claim every rival in unplaced { is_forced(all, rival, placed[priority]) }
 
-  parts_are_apart(all, placed, unplaced + on_top)
+  parts_are_apart(all, placed, unplaced + ranked_handlers)
   blocker = placed[priority]
   prove every other: Settings {
     if is_solution(other, all) {
@@ -211,12 +220,28 @@ proof fn all_preempt_blocker(
     index = lowest_in(other, unplaced)
     if priority_in(other, unplaced[index]) < priority_in(other, blocker) {
       // It would have to wait for the blocker.
-      solutions_lowest_fits(all, other, unplaced, on_top, index, preemptors, blocker.cost, [
-        blocker,
-      ])
+      solutions_lowest_fits(
+        all,
+        other,
+        unplaced,
+        ranked_handlers,
+        index,
+        preemptors,
+        blocker.cost,
+        [blocker],
+      )
     } else if not preempts(other, unplaced[index], blocker) {
       // It would be blocked.
-      solutions_lowest_fits(all, other, unplaced, on_top, index, preemptors, blocker.cost, [])
+      solutions_lowest_fits(
+        all,
+        other,
+        unplaced,
+        ranked_handlers,
+        index,
+        preemptors,
+        blocker.cost,
+        [],
+      )
     }
   }
 }

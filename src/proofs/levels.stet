@@ -15,54 +15,74 @@ proof fn levels_decide(settings: Settings) {
 }
 
 // In a solution, a handler has all the rivals that it has among the handlers alone.
-proof fn solutions_handler_fits(all: [Task], other: Settings, ranked: Settings, priority: Size) {
-  require has_no_repeats(all), is_solution(other, all), priority < ranked.tasks.size
-  require is_subset(ranked.tasks, all), are_handlers(ranked.tasks), keeps_levels(ranked)
+proof fn solutions_handler_fits(
+  all: [Task],
+  other: Settings,
+  ranked_handlers: Settings,
+  priority: Size,
+) {
+  require has_no_repeats(all), is_solution(other, all), priority < ranked_handlers.tasks.size
+  require is_subset(ranked_handlers.tasks, all),
+    are_handlers(ranked_handlers.tasks),
+    keeps_levels(ranked_handlers)
 
-  claim meets_deadline(ranked, priority)
+  claim meets_deadline(ranked_handlers, priority)
 
   levels_decide(other)
-  handler = ranked.tasks[priority]
-  prove every rival in ranked.tasks { other.tasks.has(rival) }
-  easier = rivals_of(ranked, priority)
+  handler = ranked_handlers.tasks[priority]
+  prove every rival in ranked_handlers.tasks { other.tasks.has(rival) }
+  easier = rivals_of(ranked_handlers, priority)
   harder = rivals_of(other, priority_in(other, handler))
   prove every rival in easier.higher { harder.higher.has(rival) }
 
   // Those that are listed later on its level can block it there too.
   prove every low in 0..priority {
-    if priority <= ranked.thresholds[low] { ranked.tasks[low].cost <= harder.blocking }
+    if priority <= ranked_handlers.thresholds[low] {
+      ranked_handlers.tasks[low].cost <= harder.blocking
+    }
   }
 
   analysis.fewer_rivals_are_no_worse(easier, harder, [])
   analysis.easier_rivals_keep_response(handler, easier, harder, handler.deadline)
 }
 
-proof fn late_handler_has_no_solution(all: [Task], ranked: Settings) {
-  require has_no_repeats(all), not meets_deadlines(ranked)
-  require is_subset(ranked.tasks, all), are_handlers(ranked.tasks), keeps_levels(ranked)
+proof fn late_handler_has_no_solution(all: [Task], ranked_handlers: Settings) {
+  require has_no_repeats(all), not meets_deadlines(ranked_handlers)
+  require is_subset(ranked_handlers.tasks, all),
+    are_handlers(ranked_handlers.tasks),
+    keeps_levels(ranked_handlers)
 
   claim not has_solution(all)
 
   prove every other: Settings { not is_solution(other, all) } by {
     if is_solution(other, all) {
-      prove every priority in 0..ranked.tasks.size { meets_deadline(ranked, priority) } by {
-        solutions_handler_fits(all, other, ranked, priority)
+      prove every priority in 0..ranked_handlers.tasks.size {
+        meets_deadline(ranked_handlers, priority)
+      } by {
+        solutions_handler_fits(all, other, ranked_handlers, priority)
       }
     }
   }
 }
 
 // Whatever the tasks' settings are, the handlers run above them as they do alone.
-proof fn handlers_go_on_top(whole: Settings, lower: Settings, ranked: Settings) {
-  require is_stacked(whole, lower, ranked), has_no_handler(lower.tasks)
-  require are_handlers(ranked.tasks), keeps_levels(ranked), meets_deadlines(ranked)
+proof fn handlers_go_on_top(whole: Settings, lower: Settings, ranked_handlers: Settings) {
+  require is_stacked(whole, lower, ranked_handlers), has_no_handler(lower.tasks)
+  require are_handlers(ranked_handlers.tasks),
+    keeps_levels(ranked_handlers),
+    meets_deadlines(ranked_handlers)
 
   claim keeps_levels(whole)
   claim every priority in lower.tasks.size..whole.tasks.size { meets_deadline(whole, priority) }
 }
 
-proof fn stacking_keeps_ties(all: [Task], whole: Settings, lower: Settings, ranked: Settings) {
-  require is_stacked(whole, lower, ranked), are_handlers(ranked.tasks)
+proof fn stacking_keeps_ties(
+  all: [Task],
+  whole: Settings,
+  lower: Settings,
+  ranked_handlers: Settings,
+) {
+  require is_stacked(whole, lower, ranked_handlers), are_handlers(ranked_handlers.tasks)
   require breaks_ties(all, lower.tasks, lower.thresholds)
 
   claim breaks_ties(all, whole.tasks, whole.thresholds)

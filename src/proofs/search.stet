@@ -19,48 +19,60 @@ proof fn rest_is_sustainable(all: [Task], placed: [Task], unplaced: [Task]) {
 }
 
 // Each of `all` is in just one of the three parts, and the handlers are the last.
-spec fn is_split(all: [Task], placed: [Task], unplaced: [Task], on_top: [Task]) -> Bool {
+spec fn is_split(all: [Task], placed: [Task], unplaced: [Task], ranked_handlers: [Task]) -> Bool {
   has_no_repeats(all)
     and all.size <= 1 << 48
-    and is_permutation(placed + (unplaced + on_top), all)
+    and is_permutation(placed + (unplaced + ranked_handlers), all)
     and has_no_handler(placed)
     and has_no_handler(unplaced)
-    and are_handlers(on_top)
+    and are_handlers(ranked_handlers)
 }
 
-proof fn round_is_split(by_deadline: [Task], placed: [Task], unplaced: [Task], on_top: [Task]) {
-  spec all = by_deadline + on_top
+proof fn round_is_split(
+  by_deadline: [Task],
+  placed: [Task],
+  unplaced: [Task],
+  ranked_handlers: [Task],
+) {
+  spec all = by_deadline + ranked_handlers
 
   require is_sustainable(all), has_no_repeats(all), all.size <= 1 << 48
   require is_permutation(placed + unplaced, by_deadline),
     has_no_handler(by_deadline),
-    are_handlers(on_top)
+    are_handlers(ranked_handlers)
 
-  claim is_split(all, placed, unplaced, on_top)
-  claim is_sustainable(unplaced + on_top) and has_no_repeats(unplaced + on_top)
+  claim is_split(all, placed, unplaced, ranked_handlers)
+  claim is_sustainable(unplaced + ranked_handlers) and has_no_repeats(unplaced + ranked_handlers)
   claim is_subset(placed, all) and is_subset(unplaced, all)
 
-  rest_is_sustainable(all, placed, unplaced + on_top)
+  rest_is_sustainable(all, placed, unplaced + ranked_handlers)
 }
 
-proof fn rivals_are_sustainable(unplaced: [Task], on_top: [Task], index: Int, preemptors: BitSet) {
-  require is_sustainable(unplaced + on_top), 0 <= index < unplaced.size
+proof fn rivals_are_sustainable(
+  unplaced: [Task],
+  ranked_handlers: [Task],
+  index: Int,
+  preemptors: BitSet,
+) {
+  require is_sustainable(unplaced + ranked_handlers), 0 <= index < unplaced.size
 
   claim is_sustainable([unplaced[index]])
   claim is_sustainable(
-    waiters(unplaced, unplaced[index], preemptors) + interrupters(unplaced, preemptors) + on_top
+    waiters(unplaced, unplaced[index], preemptors)
+      + interrupters(unplaced, preemptors)
+      + ranked_handlers
   )
 
-  analysis.slice_is_sustainable(unplaced + on_top, index, index + 1)
+  analysis.slice_is_sustainable(unplaced + ranked_handlers, index, index + 1)
 
   prove every time: Int {
     if time >= 0 {
       work(
         waiters(unplaced, unplaced[index], preemptors)
           + interrupters(unplaced, preemptors)
-          + on_top,
+          + ranked_handlers,
         time,
-      ) <= work(unplaced + on_top, time)
+      ) <= work(unplaced + ranked_handlers, time)
     }
   }
 }
@@ -76,54 +88,54 @@ spec fn is_known(preemptors: [BitSet], rival: Size, started: Size) -> Bool {
   started < preemptors.size and preemptors[started].has(rival)
 }
 
-// The rivals that a task has if it goes below all the others. `on_top` are the handlers.
+// The rivals that a task has if it goes below all the others.
 spec fn rivals_at_bottom(
   unplaced: [Task],
-  on_top: [Task],
+  ranked_handlers: [Task],
   task: Task,
   preemptors: BitSet,
   blocking: Size,
 ) -> Rivals {
-  require unplaced.size + on_top.size <= 1 << 48
+  require unplaced.size + ranked_handlers.size <= 1 << 48
 
   waiting = waiters(unplaced, task, preemptors)
-  higher = waiting + interrupters(unplaced, preemptors) + on_top
+  higher = waiting + interrupters(unplaced, preemptors) + ranked_handlers
   Rivals { blocking, higher, waiting: waiting.size }
 }
 
 spec fn can_be_lowest(
   unplaced: [Task],
-  on_top: [Task],
+  ranked_handlers: [Task],
   index: Int,
   preemptors: [BitSet],
   blocking: Size,
 ) -> Bool {
-  unplaced.size + on_top.size <= 1 << 48
+  unplaced.size + ranked_handlers.size <= 1 << 48
     and unplaced.get(index) is some(task)
     and task.id < preemptors.size
     and responds_within(
       task,
-      rivals_at_bottom(unplaced, on_top, task, preemptors[task.id], blocking),
+      rivals_at_bottom(unplaced, ranked_handlers, task, preemptors[task.id], blocking),
       task.deadline,
     )
 }
 
 proof fn lowest_waits_for_all(
   unplaced: [Task],
-  on_top: [Task],
+  ranked_handlers: [Task],
   index: Int,
   preemptors: [BitSet],
   blocking: Size,
 ) {
   require has_no_repeats(unplaced), 0 <= index < unplaced.size
-  require unplaced[index].deadline < blocking + work(unplaced, 1) + work(on_top, 1)
+  require unplaced[index].deadline < blocking + work(unplaced, 1) + work(ranked_handlers, 1)
 
-  claim not can_be_lowest(unplaced, on_top, index, preemptors, blocking)
+  claim not can_be_lowest(unplaced, ranked_handlers, index, preemptors, blocking)
 
-  if can_be_lowest(unplaced, on_top, index, preemptors, blocking) {
+  if can_be_lowest(unplaced, ranked_handlers, index, preemptors, blocking) {
     task = unplaced[index]
     known = preemptors[task.id]
-    rivals = rivals_at_bottom(unplaced, on_top, task, known, blocking)
+    rivals = rivals_at_bottom(unplaced, ranked_handlers, task, known, blocking)
     analysis.subset_works_less(
       unplaced,
       waiters(unplaced, task, known) + interrupters(unplaced, known) + [task],

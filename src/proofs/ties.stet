@@ -6,18 +6,18 @@ proof fn next_breaks_ties(
   placed: [Task],
   thresholds: [Size],
   unplaced: [Task],
-  on_top: [Task],
+  ranked_handlers: [Task],
   index: Int,
   preemptors: [BitSet],
   blocking: Size,
 ) {
-  require is_split(all, placed, unplaced, on_top)
+  require is_split(all, placed, unplaced, ranked_handlers)
   require are_all_forced(preemptors, all), is_by_deadline(unplaced), 0 <= index < unplaced.size
   require thresholds.size == placed.size, breaks_ties(all, placed, thresholds)
   require blocking == 0
     or any low, task in placed { task.cost == blocking and thresholds[low] >= placed.size }
   require every later in index + 1..unplaced.size {
-    not can_be_lowest(unplaced, on_top, later, preemptors, blocking)
+    not can_be_lowest(unplaced, ranked_handlers, later, preemptors, blocking)
   }
 
   claim breaks_ties(
@@ -41,7 +41,7 @@ proof fn next_breaks_ties(
     }
   } by {
     if priority == placed.size {
-      next_of_solution_fits(all, other, placed, unplaced, on_top, preemptors, blocking)
+      next_of_solution_fits(all, other, placed, unplaced, ranked_handlers, preemptors, blocking)
     }
   }
 }
@@ -52,24 +52,24 @@ proof fn next_of_solution_fits(
   other: Settings,
   placed: [Task],
   unplaced: [Task],
-  on_top: [Task],
+  ranked_handlers: [Task],
   preemptors: [BitSet],
   blocking: Size,
 ) {
-  require is_split(all, placed, unplaced, on_top), unplaced.size > 0
+  require is_split(all, placed, unplaced, ranked_handlers), unplaced.size > 0
   require are_all_forced(preemptors, all), is_solution(other, all), placed.size < other.tasks.size
   require every low, task in placed { other.tasks[low] == task }
   require blocking <= rivals_of(other, placed.size).blocking
 
   claim unplaced[lowest_in(other, unplaced)] == other.tasks[placed.size]
-  claim can_be_lowest(unplaced, on_top, lowest_in(other, unplaced), preemptors, blocking)
+  claim can_be_lowest(unplaced, ranked_handlers, lowest_in(other, unplaced), preemptors, blocking)
 
-  parts_are_apart(all, placed, unplaced + on_top)
+  parts_are_apart(all, placed, unplaced + ranked_handlers)
   levels_decide(other)
   order_is_ignored(all, other.tasks)
   index = lowest_in(other, unplaced)
   prove placed.size <= priority_in(other, unplaced[index]) < other.tasks.size
   prove not other.tasks[placed.size].is_handler()
-  prove (placed + (unplaced + on_top)).has(other.tasks[placed.size])
-  solutions_lowest_fits(all, other, unplaced, on_top, index, preemptors, blocking, [])
+  prove (placed + (unplaced + ranked_handlers)).has(other.tasks[placed.size])
+  solutions_lowest_fits(all, other, unplaced, ranked_handlers, index, preemptors, blocking, [])
 }
