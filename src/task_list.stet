@@ -3,6 +3,8 @@
 //     # name    period  deadline  cost  stack
 //     sample    250     250       40    128
 //     adc       250     250       20    96     irq=2
+part proofs/task_list
+
 import unicode
 
 // Times are in any one unit. This is 11 days in nanoseconds, and leaves the analysis room to add
@@ -87,45 +89,46 @@ pub fn parse(input: [u8]) -> TaskList {
     }
 
     number += 1
-    (content, comment) = line.cut('#')
-    if comment is some(text) and has_line_break(text) {
-      fail Invalid.line(number, :break_in_comment)
+    entry = parse_line(line, tasks.size, first_lines) catch problem {
+      fail Invalid.line(number, problem)
     }
 
-    fields = content.words().list()
-    if not fields.is_empty() {
-      (name, task) = parse_task(fields, tasks.size) catch problem {
-        fail Invalid.line(number, problem)
-      }
-
-      key = as_seen(name)
-      if first_lines.get(key) is some(first) { fail Invalid.line(number, :repeated_name(first)) }
-      first_lines[key] = number
-      names.push(name)
-      tasks.push(task)
-    }
-
-    // A zero byte in a field has already been refused, as a mistake in that field.
-    if line.has(0) { fail Invalid.line(number, :zero_in_comment) }
+    Entry { name, name_as_seen, task } = take entry else continue
+    first_lines[name_as_seen] = number
+    names.push(name)
+    tasks.push(task)
   }
 
   if tasks.all(task => task.is_handler()) { fail Invalid.no_tasks }
   TaskList { tasks, names }
 }
 
-proof fn zero_is_in_a_line(text: [u8]) {
-  claim if text.has(0) {
-    any line in text.parts('\n') { line.has(0) }
-  }
-
-  end = text.find_or_end('\n')
-  if end < text.size { zero_is_in_a_line(text[end + 1..]) }
-}
-
 // Returns the number of the last line, if it has no line ending.
 pub fn unended_line(input: [u8]) -> Int? {
   if input.last() == '\n' { return none }
   input.count(byte => byte == '\n') + 1
+}
+
+// What a line lists. Two names count as the same if they're equal as seen.
+data Entry { name: Text, name_as_seen: Text, task: Task }
+
+// Returns none if the line lists nothing. `first_lines` has each earlier name as seen, with its
+// line's number. Only a line's first mistake is reported, so the checks are in NOTES.md's order.
+fn parse_line(line: [u8], id: Size, first_lines: Map<Text, Int>) -> Entry? {
+  claim if succeeds { not line.has(0) }
+
+  (content, comment) = line.cut('#')
+  if comment is some(text) and has_line_break(text) { fail Problem.break_in_comment }
+
+  proof zero_is_in_a_word(content)
+  fields = content.words().list()
+  entry: Entry? = if fields.is_empty() { none } else { parse_fields(fields, id) }
+  if entry is some(listed) and first_lines.get(listed.name_as_seen) is some(first) {
+    fail Problem.repeated_name(first)
+  }
+
+  if comment is some(text) and text.has(0) { fail Problem.zero_in_comment }
+  entry
 }
 
 // An editor may show what follows the break as a line of its own, so it could be a task.
@@ -135,7 +138,12 @@ fn has_line_break(comment: [u8]) -> Bool {
   })
 }
 
-fn parse_task(fields: [[u8]], id: Size) -> (Text, Task) {
+fn parse_fields(fields: [[u8]], id: Size) -> Entry {
+  // A zero byte in a field is refused as a mistake in that field.
+  claim if succeeds {
+    every field in fields { not field.has(0) }
+  }
+
   [name, period, deadline, cost, stack, ..] = fields else fail Problem.too_few_fields
   level: Level? = match fields[5..] {
     [] => none
@@ -144,7 +152,9 @@ fn parse_task(fields: [[u8]], id: Size) -> (Text, Task) {
   }
 
   text = name.utf8() else fail Problem.unprintable_name
-  if text.char_list().any(c => c.is_unsafe_to_print() or c.is_space()) or as_seen(text).is_empty() {
+  name_as_seen = as_seen(text)
+  proof zero_is_a_character(name)
+  if text.char_list().any(c => c.is_unsafe_to_print() or c.is_space()) or name_as_seen.is_empty() {
     fail Problem.unprintable_name
   }
 
@@ -157,7 +167,7 @@ fn parse_task(fields: [[u8]], id: Size) -> (Text, Task) {
     level,
   }
 
-  (text, task)
+  Entry { name: text, name_as_seen, task }
 }
 
 // Returns the name without its invisible characters, and with one spelling for each accent.

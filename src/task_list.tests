@@ -93,6 +93,17 @@ test "a comment may end in extra CRs, or have the byte that Windows uses for an 
   expect parse(concat(["a 1 1 1 1 # x\r\r\n# ", [0x85], " y\nb 1 1 1 1 # z\r"])).tasks.size == 2
 }
 
+test "of a line's mistakes, the one that's checked first is reported" {
+  expect parse("a 0 # \rb") fails :line(1, :break_in_comment)
+  expect parse("\u{1b} 0") fails :line(1, :too_few_fields)
+  expect parse("\u{1b} 0 0 0 x x") fails :line(1, :bad_extra_field)
+  expect parse("\u{1b} 0 0 0 x") fails :line(1, :unprintable_name)
+  expect parse("a 0 0 0 x") fails :line(1, :bad_time(:period))
+  expect parse("a 1 0 0 x") fails :line(1, :bad_time(:deadline))
+  expect parse("a 1 1 0 x") fails :line(1, :bad_time(:cost))
+  expect parse("a 1 1 1 1\na 1 1 1 x") fails :line(2, :bad_stack)
+}
+
 test "a zero byte is blamed on the comment only if the line has no other mistake" {
   expect parse("\u{0} # \u{0}") fails :line(1, :too_few_fields)
   expect parse("a\u{0} 1 1 1 1 # \u{0}") fails :line(1, :unprintable_name)
