@@ -23,7 +23,11 @@ data Options {
   max_steps: Limit = 100_000_000,  // give up if analyzing a task or handler takes more steps
 }
 
-type Limit = Int where 1 <= it <= 1 << 56
+// The simulation and the analysis take their limits as Sizes, and this is the largest Size. With
+// `Size.largest()` here, `cli` would leave the range out of the help and its messages.
+const max_limit = 1 << 56
+
+type Limit = Int where 1 <= it <= max_limit
 
 Options is cli.Cli { file as "FILE", margin as "--margin P" }
 

@@ -116,6 +116,19 @@ test "a bad level, or a list of only handlers, exits with 2" with scenarios {
   })
 }
 
+test "a limit on jobs or steps can be any Size but 0" with scenarios {
+  with_tool(() => {
+    for option in ["--max-jobs", "--max-steps"] {
+      out_of_range = failure(2, "{option} must be at least 1, and not too large (see --help)")
+      expect run_command("in {option} 0") == out_of_range
+      expect run_command("in {option} {Size.largest()}").exit_code == 0
+      expect run_command("in {option} {Size.largest() + 1}") == out_of_range
+    }
+
+    expect run_command("--help").stdout.count("(at least 1)") == 2
+  })
+}
+
 test "the help is printed in whole lines, on standard output" with scenarios {
   with_tool(() => {
     help = run_command("--help")

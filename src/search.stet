@@ -23,6 +23,7 @@
 // Handlers leave nothing to choose. No task can delay them, so they're checked first, by
 // themselves. After that they're just more rivals, which preempt whichever task is tried.
 part proofs/search, proofs/forced, proofs/fitting, proofs/ties, proofs/ending, proofs/levels
+part proofs/refusals
 
 import bitset { BitSet }
 import ./analysis { Rivals, has_no_repeats, is_subset, is_sustainable, responds_within, work }
@@ -137,7 +138,7 @@ pub fn fewest_preemptions(tasks: [Task], max_steps: Size, costs: Costs = :listed
 fn Search.round(edit self, by_deadline: [Task]) -> Settings {
   spec all = by_deadline + (old @ranked_handlers).tasks
 
-  proved require is_sustainable(all), has_no_repeats(all), all.size <= 1 << 48
+  proved require is_sustainable(all), has_no_repeats(all), all.size <= Size.max_items()
   proved require is_by_deadline(by_deadline), has_no_handler(by_deadline)
   proved require are_handlers(@ranked_handlers.tasks),
     keeps_levels(@ranked_handlers),
@@ -256,7 +257,7 @@ fn is_longer(a: Blocker, b: Blocker) -> Bool { a.cost > b.cost }
 fn Search.find_lowest(self, unplaced: [Task], blocking: Size) -> Size? {
   spec rest = unplaced + @ranked_handlers.tasks
 
-  proved require is_sustainable(rest), has_no_repeats(rest), rest.size <= 1 << 48
+  proved require is_sustainable(rest), has_no_repeats(rest), rest.size <= Size.max_items()
   proved require is_by_deadline(unplaced)
   proved require every task in unplaced { task.id < @preemptors.size }
 

@@ -17,12 +17,6 @@ pub proof fn slice_is_sustainable(tasks: [Task], from: Int, to: Int) {
   }
 }
 
-pub proof fn reordering_is_sustainable(tasks: [Task], reordered: [Task]) {
-  require is_sustainable(tasks), is_permutation(reordered, tasks)
-
-  claim is_sustainable(reordered)
-}
-
 // A job is over by any time at which the processor has caught up with it.
 proof fn fits_once_caught_up(task: Task, rivals: Rivals, job: Int, time: Int) {
   require job >= 0, has_caught_up(task, rivals, job + 1, time)

@@ -15,45 +15,6 @@ spec fn are_all_forced(preemptors: [BitSet], all: [Task]) -> Bool {
   }
 }
 
-proof fn order_is_ignored(tasks: [Task], reordered: [Task]) {
-  require has_no_repeats(tasks), is_permutation(reordered, tasks)
-
-  claim is_subset(reordered, tasks) and is_subset(tasks, reordered)
-  claim every other: Settings { is_solution(other, reordered) == is_solution(other, tasks) }
-}
-
-// The lowest task's busy period would have to end.
-proof fn overload_has_no_solution(tasks: [Task]) {
-  require load.never_catches_up(tasks)
-
-  claim not has_solution(tasks)
-
-  prove work(tasks, 1) > 1
-  prove every other: Settings { not is_solution(other, tasks) } by {
-    if is_solution(other, tasks) {
-      lowest = other.tasks[0]
-      prove every jobs: Int, end: Int {
-        not analysis.busy_period_ends(lowest, rivals_of(other, 0), jobs, end)
-      } by {
-        if 0 < end <= jobs * lowest.period { prove end.ceil_div(lowest.period) <= jobs }
-      }
-    }
-  }
-}
-
-proof fn costly_task_has_no_solution(tasks: [Task], task: Task) {
-  require tasks.has(task), task.cost > task.deadline
-
-  claim not has_solution(tasks)
-
-  prove every other: Settings { not is_solution(other, tasks) } by {
-    if is_solution(other, tasks) {
-      priority = priority_in(other, task)
-      prove not analysis.job_responds_within(task, rivals_of(other, priority), 0, task.deadline)
-    }
-  }
-}
-
 // The index of the one of these tasks that has the lowest priority.
 spec fn lowest_in(settings: Settings, tasks: [Task]) -> Int {
   require tasks.size > 0
@@ -106,7 +67,7 @@ proof fn solutions_lowest_fits(
   require is_subset(unplaced + ranked_handlers, all),
     is_subset(demoted, all),
     0 <= index < unplaced.size
-  require unplaced.size + ranked_handlers.size <= 1 << 48,
+  require unplaced.size + ranked_handlers.size <= Size.max_items(),
     has_no_handler(unplaced),
     are_handlers(ranked_handlers)
   require every rival in unplaced {
@@ -156,43 +117,6 @@ spec fn is_stuck(
 ) -> Bool {
   unplaced.size > 0 and every index in 0..unplaced.size {
     not can_be_lowest(unplaced, ranked_handlers, index, preemptors, blocking)
-  }
-}
-
-proof fn parts_are_apart(all: [Task], placed: [Task], unplaced: [Task]) {
-  require has_no_repeats(all), is_permutation(placed + unplaced, all)
-
-  claim is_subset(placed, all) and is_subset(unplaced, all)
-  claim every task in placed {
-    every rival in unplaced { task.id != rival.id }
-  }
-}
-
-proof fn stuck_has_no_solution(
-  all: [Task],
-  placed: [Task],
-  unplaced: [Task],
-  ranked_handlers: [Task],
-  preemptors: [BitSet],
-) {
-  require is_split(all, placed, unplaced, ranked_handlers)
-  require are_all_forced(preemptors, all), is_stuck(unplaced, ranked_handlers, preemptors, 0)
-
-  claim not has_solution(all)
-
-  prove every other: Settings { not is_solution(other, all) } by {
-    if is_solution(other, all) {
-      solutions_lowest_fits(
-        all,
-        other,
-        unplaced,
-        ranked_handlers,
-        lowest_in(other, unplaced),
-        preemptors,
-        0,
-        [],
-      )
-    }
   }
 }
 

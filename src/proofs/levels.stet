@@ -46,25 +46,6 @@ proof fn solutions_handler_fits(
   analysis.easier_rivals_keep_response(handler, easier, harder, handler.deadline)
 }
 
-proof fn late_handler_has_no_solution(all: [Task], ranked_handlers: Settings) {
-  require has_no_repeats(all), not meets_deadlines(ranked_handlers)
-  require is_subset(ranked_handlers.tasks, all),
-    are_handlers(ranked_handlers.tasks),
-    keeps_levels(ranked_handlers)
-
-  claim not has_solution(all)
-
-  prove every other: Settings { not is_solution(other, all) } by {
-    if is_solution(other, all) {
-      prove every priority in 0..ranked_handlers.tasks.size {
-        meets_deadline(ranked_handlers, priority)
-      } by {
-        solutions_handler_fits(all, other, ranked_handlers, priority)
-      }
-    }
-  }
-}
-
 // Whatever the tasks' settings are, the handlers run above them as they do alone.
 proof fn handlers_go_on_top(whole: Settings, lower: Settings, ranked_handlers: Settings) {
   require is_stacked(whole, lower, ranked_handlers), has_no_handler(lower.tasks)

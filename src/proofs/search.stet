@@ -1,4 +1,7 @@
-// The terms for the state of a round, which the other proofs of the search share.
+// The terms and lemmas on the state of a round, which the other proofs of the search share.
+//
+// A proof's lists have no limit, but the code's hold at most `Size.max_items()`. So where a proof
+// joins tasks and handlers into a list of rivals, it has to be told that they fit in one.
 part of search
 
 // The tasks above `task` that aren't known to preempt it, and those that are.
@@ -8,6 +11,22 @@ spec fn waiters(unplaced: [Task], task: Task, preemptors: BitSet) -> [Task] {
 
 spec fn interrupters(unplaced: [Task], preemptors: BitSet) -> [Task] {
   unplaced.filter(rival => preemptors.has(rival.id))
+}
+
+proof fn order_is_ignored(tasks: [Task], reordered: [Task]) {
+  require has_no_repeats(tasks), is_permutation(reordered, tasks)
+
+  claim is_subset(reordered, tasks) and is_subset(tasks, reordered)
+  claim every other: Settings { is_solution(other, reordered) == is_solution(other, tasks) }
+}
+
+proof fn parts_are_apart(all: [Task], placed: [Task], unplaced: [Task]) {
+  require has_no_repeats(all), is_permutation(placed + unplaced, all)
+
+  claim is_subset(placed, all) and is_subset(unplaced, all)
+  claim every task in placed {
+    every rival in unplaced { task.id != rival.id }
+  }
 }
 
 proof fn rest_is_sustainable(all: [Task], placed: [Task], unplaced: [Task]) {
@@ -21,7 +40,7 @@ proof fn rest_is_sustainable(all: [Task], placed: [Task], unplaced: [Task]) {
 // Each of `all` is in just one of the three parts, and the handlers are the last.
 spec fn is_split(all: [Task], placed: [Task], unplaced: [Task], ranked_handlers: [Task]) -> Bool {
   has_no_repeats(all)
-    and all.size <= 1 << 48
+    and all.size <= Size.max_items()
     and is_permutation(placed + (unplaced + ranked_handlers), all)
     and has_no_handler(placed)
     and has_no_handler(unplaced)
@@ -36,7 +55,7 @@ proof fn round_is_split(
 ) {
   spec all = by_deadline + ranked_handlers
 
-  require is_sustainable(all), has_no_repeats(all), all.size <= 1 << 48
+  require is_sustainable(all), has_no_repeats(all), all.size <= Size.max_items()
   require is_permutation(placed + unplaced, by_deadline),
     has_no_handler(by_deadline),
     are_handlers(ranked_handlers)
@@ -96,7 +115,7 @@ spec fn rivals_at_bottom(
   preemptors: BitSet,
   blocking: Size,
 ) -> Rivals {
-  require unplaced.size + ranked_handlers.size <= 1 << 48
+  require unplaced.size + ranked_handlers.size <= Size.max_items()
 
   waiting = waiters(unplaced, task, preemptors)
   higher = waiting + interrupters(unplaced, preemptors) + ranked_handlers
@@ -110,7 +129,7 @@ spec fn can_be_lowest(
   preemptors: [BitSet],
   blocking: Size,
 ) -> Bool {
-  unplaced.size + ranked_handlers.size <= 1 << 48
+  unplaced.size + ranked_handlers.size <= Size.max_items()
     and unplaced.get(index) is some(task)
     and task.id < preemptors.size
     and responds_within(
