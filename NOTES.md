@@ -18,10 +18,6 @@
     - Tasks are in each other's way, or one is late with only the handlers above it.
 
 ## Other rules
-- There's one processor and one stack. A job runs to its end without waiting for anything, and holds its whole frame from its start until then.
-- A period is the least time between releases. A task may be released later than that, and at any offset from the others.
-- A deadline may be longer than its period. A task's jobs then run in the order of their releases.
-- Times are from 1 to 10^15, and stack sizes from 0 to 2^32 - 1, so that the arithmetic fits in 64 bits.
 - Lines end in LF or CR LF. A comment that runs on past any other line break, such as a bare CR, is bad input, since it could hide a task.
 - A name is any printable UTF-8 with no `#` and no kind of space, and can't be used twice, even by a task and a handler. Case matters, but invisible characters and the way that an accent is encoded don't.
 - Anything but one `irq=LEVEL` after a line's stack size is bad input.
@@ -32,4 +28,3 @@
 - Priorities run from 0, with no gaps.
 - The handlers' table has the highest level first, and each level in listed order. A list without handlers has no such table.
 - Of a level's heaviest handlers, the printed chain has the first listed. It leaves out any task or handler whose stack size is 0.
-- The count of simulated jobs includes the handlers'.
