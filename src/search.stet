@@ -118,7 +118,6 @@ pub fn fewest_preemptions(tasks: [Task], max_steps: Size, costs: Costs = :listed
 
   spec all = by_deadline + ranked_handlers.tasks
   proof order_is_ignored(tasks, all)
-  proof rest_is_sustainable(tasks, by_deadline, ranked_handlers.tasks)
   proof parts_are_apart(tasks, by_deadline, ranked_handlers.tasks)
 
   preemptors = List.filled(tasks.size, BitSet.new())
@@ -174,9 +173,11 @@ fn Search.round(edit self, by_deadline: [Task]) -> Settings {
 
     // The placed tasks will meet their deadlines, unless the round counts a new preemption.
     invariant placed_will_fit(all, old @preemptors, tasks, thresholds)
-    invariant breaks_ties(all, tasks, thresholds)
     invariant knows_all_of(@preemptors, old @preemptors) and @preemptions >= old @preemptions
     invariant @preemptions > old @preemptions or knows_all_of(old @preemptors, @preemptors)
+
+    // Each priority so far went to the task that should go lowest, of those that could take it.
+    invariant breaks_ties(all, tasks, thresholds)
 
     // The count only changes with a new pair, which is why the rounds end.
     invariant @preemptions == old @preemptions

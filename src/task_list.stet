@@ -153,7 +153,6 @@ fn parse_fields(fields: [[u8]], id: Size) -> Entry {
 
   text = name.utf8() else fail Problem.unprintable_name
   name_as_seen = as_seen(text)
-  proof zero_is_a_character(name)
   if text.char_list().any(c => c.is_unsafe_to_print() or c.is_space()) or name_as_seen.is_empty() {
     fail Problem.unprintable_name
   }

@@ -1,4 +1,4 @@
-// A zero byte isn't lost when a list is split into lines, words and characters.
+// A zero byte isn't lost when a list is split into lines and words.
 part of task_list
 
 proof fn zero_is_in_a_line(text: [u8]) {
@@ -17,12 +17,4 @@ proof fn zero_is_in_a_word(text: [u8]) {
 
   start = text.word_start(0)
   if start < text.size { zero_is_in_a_word(text[text.word_end(start + 1)..]) }
-}
-
-proof fn zero_is_a_character(text: [u8]) {
-  require is_utf8(text)
-
-  claim if text.has(0) { utf8_chars(text).has(0) }
-
-  if text.find(0) is some(at) { utf8_chars_cut(text, at) }
 }
